@@ -1,0 +1,187 @@
+// Matches apprentices with animals, by nothing but the lists that were handed in.
+import ./cast { Animal, Apprentice, Seat, class_size }
+
+// Everyone's list, best first. Whoever is left off a list is worse than having no partner.
+pub data Lists { apprentices: [List<Animal>; class_size], animals: [List<Apprentice>; class_size] }
+
+pub data Matching {
+  familiars: [Animal?; class_size] = [none; class_size],
+  owners: [Apprentice?; class_size] = [none; class_size],
+}
+
+pub type Event =
+  | refused(suitor: Apprentice, animal: Animal)
+  | accepted(suitor: Apprentice, animal: Animal, jilted: Apprentice?)
+  | gave_up(suitor: Apprentice)
+
+pub data Register { matching: Matching, events: List<Event> }
+
+// Whether the list's author would rather have `other` than `partner`.
+pub spec fn prefers(list: [Seat], other: Seat, partner: Seat?) -> Bool {
+  any at in 0..list.size {
+    list[at] == other and every above in 0..=at { partner != list[above] }
+  }
+}
+
+// Both sides agree on who is with whom, so nobody has two partners.
+pub spec fn is_mutual(matching: Matching) -> Bool {
+  every apprentice in 0..class_size {
+    every animal in 0..class_size {
+      (matching.familiars[apprentice] == animal) == (matching.owners[animal] == apprentice)
+    }
+  }
+}
+
+pub spec fn is_stable(lists: Lists, matching: Matching) -> Bool {
+  every apprentice in 0..class_size {
+    every animal in 0..class_size {
+      not (prefers(lists.apprentices[apprentice], animal, matching.familiars[apprentice])
+        and prefers(lists.animals[animal], apprentice, matching.owners[animal]))
+    }
+  }
+}
+
+pub spec fn is_willing(lists: Lists, matching: Matching) -> Bool {
+  every apprentice in 0..class_size {
+    if matching.familiars[apprentice] is some(animal) {
+      lists.apprentices[apprentice].has(animal) and lists.animals[animal].has(apprentice)
+    }
+  }
+}
+
+pub fn register(lists: Lists) -> Register {
+  claim is_mutual(result.matching)
+  claim is_stable(lists, result.matching)
+  claim is_willing(lists, result.matching)
+  claim terminates
+
+  var hall = Hall.new(lists), events = List<Event>()
+  for apprentice in 0..class_size {
+    invariant hall.is_sound(lists)
+    invariant every seat in 0..class_size { hall.is_calm(lists, seat) }
+    invariant every seat in 0..apprentice { hall.is_done(lists, seat) }
+    invariant every seat in apprentice..class_size { hall.matching.familiars[seat] is none }
+
+    hall.court(lists, apprentice, edit events)
+  }
+
+  Register { matching: hall.matching, events }
+}
+
+// The matching while it's being made.
+type Hall {
+  matching: Matching = Matching {},
+  // How many animals on her list each apprentice has proposed to.
+  asked: [Size; class_size] = [0; class_size],
+  // The place on each animal's list that a suitor has to beat.
+  standards: [Size; class_size],
+}
+
+fn Hall.new(lists: Lists) -> Hall {
+  var standards: [Size; class_size] = [0; class_size]
+  for animal in 0..class_size { standards[animal] = lists.animals[animal].size }
+  Hall { standards }
+}
+
+// Counts from 0, and puts anyone who isn't on the list just past its end.
+fn place(list: [Seat], seat: Seat) -> Size { list.find(seat) else list.size }
+
+// The apprentice proposes down her list, and so does anyone who is jilted as a result, until an
+// animal with no owner accepts, or a suitor's list runs out.
+fn Hall.court(edit self, lists: Lists, first: Apprentice, edit events: List<Event>) {
+  proved require @is_sound(lists) and @matching.familiars[first] is none
+  claim @is_sound(lists)
+  claim every seat in 0..class_size {
+    if seat == first or (old self).is_done(lists, seat) { @is_done(lists, seat) }
+  }
+
+  claim every seat in 0..class_size {
+    if (old self).is_calm(lists, seat) { @is_calm(lists, seat) }
+  }
+
+  claim every seat in 0..class_size {
+    if seat != first and (old @matching).familiars[seat] is none {
+      @matching.familiars[seat] is none
+    }
+  }
+
+  claim terminates
+
+  var suitor = first
+  while lists.apprentices[suitor].get(@asked[suitor]) is some(animal) {
+    invariant @is_sound(lists) and @matching.familiars[suitor] is none
+    invariant every seat in 0..class_size {
+      if seat == first or (old self).is_done(lists, seat) {
+        seat == suitor or @is_done(lists, seat)
+      }
+    }
+
+    invariant every seat in 0..class_size {
+      if (old self).is_calm(lists, seat) { @is_calm(lists, seat) }
+    }
+
+    invariant every seat in 0..class_size {
+      if seat != first and (old @matching).familiars[seat] is none {
+        seat != suitor and @matching.familiars[seat] is none
+      }
+    }
+
+    decreases (@standards.sum(), lists.apprentices[suitor].size - @asked[suitor])
+
+    @asked[suitor] += 1
+    suitor_place = place(lists.animals[animal], suitor)
+    if suitor_place >= @standards[animal] {
+      events.push(:refused(suitor, animal))
+      continue
+    }
+
+    jilted = @matching.part(animal)
+    @matching.owners[animal] = suitor
+    @matching.familiars[suitor] = animal
+    @standards[animal] = suitor_place
+    events.push(:accepted(suitor, animal, jilted))
+    suitor = jilted else return
+  }
+
+  events.push(:gave_up(suitor))
+}
+
+// Parts the animal from its owner, and returns her.
+fn Matching.part(edit self, animal: Animal) -> Apprentice? {
+  owner = try @owners[animal].take()
+  @familiars[owner] = none
+  owner
+}
+
+// What holds between any two proposals. An apprentice's familiar is the last animal that she asked,
+// she sets its standard, and no animal that she has asked would accept her now.
+spec fn Hall.is_sound(self, lists: Lists) -> Bool {
+  is_mutual(@matching)
+    and every animal in 0..class_size { @standards[animal] <= lists.animals[animal].size }
+    and every apprentice in 0..class_size { @is_sound_for(lists, apprentice) }
+}
+
+spec fn Hall.is_sound_for(self, lists: Lists, apprentice: Apprentice) -> Bool {
+  list = lists.apprentices[apprentice]
+  asked = @asked[apprentice]
+  asked <= list.size
+    and every at in 0..asked {
+      @standards[list[at]] <= place(lists.animals[list[at]], apprentice)
+    }
+    and if @matching.familiars[apprentice] is some(animal) {
+      asked > 0
+        and list[asked - 1] == animal
+        and lists.animals[animal].find(apprentice) == @standards[animal]
+    }
+}
+
+// The apprentice has a familiar, or nobody left to ask.
+spec fn Hall.is_done(self, lists: Lists, apprentice: Apprentice) -> Bool {
+  @matching.familiars[apprentice] is not none
+    or @asked[apprentice] == lists.apprentices[apprentice].size
+}
+
+// The animal has an owner, or would accept anyone on its list.
+spec fn Hall.is_calm(self, lists: Lists, animal: Animal) -> Bool {
+  @matching.owners[animal] is not none or @standards[animal] == lists.animals[animal].size
+}
