@@ -13,6 +13,7 @@ pub type Event =
   | refused(suitor: Apprentice, animal: Animal)
   | accepted(suitor: Apprentice, animal: Animal, jilted: Apprentice?)
   | gave_up(suitor: Apprentice)
+  | walked_out(animal: Animal, jilted: Apprentice)
 
 pub data Register { matching: Matching, events: List<Event> }
 
@@ -49,6 +50,9 @@ pub spec fn is_willing(lists: Lists, matching: Matching) -> Bool {
   }
 }
 
+// First each apprentice proposes until all are settled. Then the animals trade up as far as they
+// can, which ends in the stable matching that they like best. Without that second part, no
+// apprentice could ever gain by a dishonest list.
 pub fn register(lists: Lists) -> Register {
   claim is_mutual(result.matching)
   claim is_stable(lists, result.matching)
@@ -63,6 +67,18 @@ pub fn register(lists: Lists) -> Register {
     invariant every seat in apprentice..class_size { hall.matching.familiars[seat] is none }
 
     hall.court(lists, apprentice, edit events)
+  }
+
+  // An animal that can't trade up now never can, whatever the others do, so one pass is enough.
+  for animal in 0..class_size {
+    invariant hall.is_settled(lists)
+
+    while hall.after_trading_up(lists, animal, edit events) is some(traded) {
+      invariant hall.is_settled(lists)
+      decreases hall.standards[animal]
+
+      hall = traded
+    }
   }
 
   Register { matching: hall.matching, events }
@@ -105,6 +121,7 @@ fn Hall.court(edit self, lists: Lists, first: Apprentice, edit events: List<Even
     }
   }
 
+  claim every seat in 0..class_size { @has_only_gained(old self, seat) }
   claim terminates
 
   var suitor = first
@@ -126,6 +143,7 @@ fn Hall.court(edit self, lists: Lists, first: Apprentice, edit events: List<Even
       }
     }
 
+    invariant every seat in 0..class_size { @has_only_gained(old self, seat) }
     decreases (@standards.sum(), lists.apprentices[suitor].size - @asked[suitor])
 
     @asked[suitor] += 1
@@ -144,6 +162,26 @@ fn Hall.court(edit self, lists: Lists, first: Apprentice, edit events: List<Even
   }
 
   events.push(:gave_up(suitor))
+}
+
+// The animal leaves its owner and holds out for a better one, while she proposes on down her list.
+// If no better one would come, it stays, so this returns none and records nothing.
+fn Hall.after_trading_up(self, lists: Lists, animal: Animal, edit events: List<Event>) -> Hall? {
+  proved require @is_settled(lists)
+  claim if result is some(traded) {
+    traded.is_settled(lists) and traded.standards[animal] < @standards[animal]
+  }
+
+  claim terminates
+
+  var trial = self
+  jilted = try trial.matching.part(animal)
+  var trial_events: List<Event> = [:walked_out(animal, jilted)]
+  trial.court(lists, jilted, edit trial_events)
+  if trial.matching.owners[animal] is none { return none }
+
+  events.append(trial_events)
+  trial
 }
 
 // Parts the animal from its owner, and returns her.
@@ -184,4 +222,16 @@ spec fn Hall.is_done(self, lists: Lists, apprentice: Apprentice) -> Bool {
 // The animal has an owner, or would accept anyone on its list.
 spec fn Hall.is_calm(self, lists: Lists, animal: Animal) -> Bool {
   @matching.owners[animal] is not none or @standards[animal] == lists.animals[animal].size
+}
+
+// The animal has the owner that it had before, or has raised its standard.
+spec fn Hall.has_only_gained(self, before: Hall, animal: Animal) -> Bool {
+  @standards[animal] < before.standards[animal]
+    or (@standards[animal] == before.standards[animal]
+      and @matching.owners[animal] == before.matching.owners[animal])
+}
+
+spec fn Hall.is_settled(self, lists: Lists) -> Bool {
+  @is_sound(lists)
+    and every seat in 0..class_size { @is_done(lists, seat) and @is_calm(lists, seat) }
 }
