@@ -1,0 +1,60 @@
+// What everyone truly wants, and how that's dealt at the start of the day.
+import arrays
+import random { Rng }
+import ./cast { Animal, Apprentice, Seat, class_size, seats, species }
+import ./registrar { Lists }
+
+// Everyone on the other side, best first.
+pub type Ranking = List<Seat> where it.size == class_size and seats.all(seat => it.has(seat))
+
+pub data Wishes { apprentices: [Ranking; class_size], animals: [Ranking; class_size] }
+
+// The rankings that somebody knows.
+pub data Notebook {
+  apprentices: [Ranking?; class_size] = [none; class_size],
+  animals: [Ranking?; class_size] = [none; class_size],
+}
+
+// Counts from 0, for the favorite.
+pub fn place(ranking: Ranking, seat: Seat) -> Seat {
+  claim ranking[result] == seat
+
+  ranking.find(seat) else panic("a ranking has everyone on it")
+}
+
+pub fn deal(edit rng: Rng) -> Wishes { Notebook {}.imagine(edit rng) }
+
+// Keeps the rankings that are known, and deals the others.
+pub fn Notebook.imagine(self, edit rng: Rng) -> Wishes {
+  var wishes = Wishes { apprentices: [seats; class_size], animals: [seats; class_size] }
+  for seat in seats {
+    // allow(slow-guard): a ranking has only six names
+    wishes.apprentices[seat] = @apprentices[seat] else rng.sample(seats, class_size)
+  }
+
+  for seat in seats {
+    wishes.animals[seat] = @animals[seat] else deal_animal(seat, wishes.apprentices, edit rng)
+  }
+
+  wishes
+}
+
+// Contrary animals pull against the apprentices' wishes, so that there are usually several stable
+// matchings, and the lists decide among them.
+fn deal_animal(animal: Animal, admirers: [Ranking; class_size], edit rng: Rng) -> Ranking {
+  var fondness = [0.0; class_size]
+  for apprentice in seats {
+    indifference = F64(place(admirers[apprentice], animal))
+    whim = rng.float() * F64(class_size)
+    fondness[apprentice] = species(animal).contrariness * indifference + whim
+  }
+
+  seats.sorted_by(apprentice => -fondness[apprentice])
+}
+
+pub fn Wishes.honest_lists(self) -> Lists {
+  Lists {
+    apprentices: arrays.map(@apprentices, ranking => copy ranking[..]),
+    animals: arrays.map(@animals, ranking => copy ranking[..]),
+  }
+}
