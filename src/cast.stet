@@ -8,11 +8,19 @@ pub type Animal = Seat
 
 pub const seats: List<Seat> = [0, 1, 2, 3, 4, 5]
 
+pub const player: Apprentice = 0
+
+pub const apprentice_names: [Str; class_size] = ["You", "Agnes", "Briar", "Cora", "Dulcie", "Edith"]
+
+pub const animal_names: [Str; class_size] = [
+  "Mittens", "Soot", "Quill", "Vesper", "Pudding", "Wart",
+]
+
 // Contrariness is how strongly an animal leans toward the apprentices who want it least.
-pub table Species | contrariness: F64 {
-  cat             | 2.0
-  owl             | 1.0
-  toad            | 0.0
+pub table Species | contrariness: F64 | yes: Str      | no: Str {
+  cat             | 2.0               | "purred yes"  | "hissed no"
+  owl             | 1.0               | "hooted yes"  | "screeched no"
+  toad            | 0.0               | "croaked yes" | "burped no"
 }
 
 pub table species(animal: Animal) -> Species {

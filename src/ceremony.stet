@@ -1,0 +1,77 @@
+// What the registrar prints once the lists are in.
+import ./cast { Apprentice, animal_names, apprentice_names, player, seats, species }
+import ./registrar { Event, Matching }
+import ./scores { Standing }
+import ./wishes { Wishes, place }
+import ./words { animal_title, columns, ordinals, whom }
+
+// Prints one line for each event, indented if it follows from the one above.
+pub fn proceedings(events: [Event]) -> Text {
+  var lines: List<Text> = ["THE PROPOSALS"], is_trading = false, is_in_chain = false
+  for event in events {
+    if event is :walked_out(_, _) and not is_trading {
+      lines.push("\nTHE ANIMALS TRADE UP")
+      is_trading = true
+    }
+
+    lines.push("{if is_in_chain { "    " } else { "  " }}{sentence(event)}")
+    is_in_chain = event is not (:accepted(_, _, none) | :gave_up(_))
+  }
+
+  if not is_trading {
+    lines.push("\nNo animal could trade up any further, so the matches stand.")
+  }
+
+  lines.join("\n")
+}
+
+fn sentence(event: Event) -> Text {
+  match event {
+    :refused(suitor, animal) =>
+      "{apprentice_names[suitor]} proposed to {animal_names[animal]}, who {species(animal).no}."
+    :accepted(suitor, animal, jilted) => {
+      jilting = if jilted is some(owner) { " and jilted {whom(owner)}" } else { "" }
+      answer = "{species(animal).yes}{jilting}"
+      "{apprentice_names[suitor]} proposed to {animal_names[animal]}, who {answer}."
+    }
+    :gave_up(suitor) => "{apprentice_names[suitor]} had nobody left to ask."
+    :walked_out(animal, jilted) =>
+      "{animal_names[animal]} jilted {whom(jilted)} to hold out for someone better."
+  }
+}
+
+pub fn scoreboard(wishes: Wishes, matching: Matching) -> Text {
+  standings = scores.standings(wishes, matching)
+  var rows: List<List<Text>> = [
+    ["", "Apprentice", "Familiar", "True wish", "Points", "Familiar's points"],
+  ]
+  for standing in standings { rows.push(score_row(wishes, matching, standing)) }
+
+  var lines: List<Text> = [
+    "THE SCORES",
+    columns(rows, [:left, :left, :left, :left, :right, :right]),
+  ]
+  for animal in seats {
+    if matching.owners[animal] is none {
+      lines.push("  {animal_title(animal)} stays in the basket, with 0 points.")
+    }
+  }
+
+  winners = standings.filter(standing => standing.rank == 1).map(standing => standing.apprentice)
+  lines.push("\n{prize_giving(winners)}")
+  lines.join("\n")
+}
+
+fn score_row(wishes: Wishes, matching: Matching, standing: Standing) -> List<Text> {
+  Standing { rank, apprentice, score } = standing
+  name = apprentice_names[apprentice]
+  animal =
+    matching.familiars[apprentice] else return ["{rank}.", name, "nobody", "-", "{score.own}", "-"]
+  wish = ordinals[place(wishes.apprentices[apprentice], animal)]
+  ["{rank}.", name, animal_title(animal), wish, "{score.own}", "{score.familiar}"]
+}
+
+fn prize_giving(winners: [Apprentice]) -> Text {
+  names = winners.map(winner => whom(winner)).join(" and ")
+  "The Silver Broom goes to {names}{if winners.has(player) { "!" } else { "." }}"
+}
