@@ -1,12 +1,30 @@
 // What the registrar prints once the lists are in.
 import ./cast { Apprentice, animal_names, apprentice_names, player, seats, species }
-import ./registrar { Event, Matching }
+import ./registrar { Event, Lists, Matching, Register }
 import ./scores { Standing }
 import ./wishes { Wishes, place }
-import ./words { animal_title, columns, ordinals, whom }
+import ./words { animal_title, columns, list_animals, list_apprentices, ordinals, whom }
 
-// Prints one line for each event, indented if it follows from the one above.
-pub fn proceedings(events: [Event]) -> Text {
+pub fn announce(wishes: Wishes, lists: Lists) -> Text {
+  Register { matching, events } = registrar.register(lists)
+  [posted_lists(lists), proceedings(events), scoreboard(wishes, matching)].join("\n\n")
+}
+
+fn posted_lists(lists: Lists) -> Text {
+  var rows = List<List<Text>>()
+  for seat in seats {
+    rows.push([apprentice_names[seat], list_animals(lists.apprentices[seat])])
+  }
+
+  for seat in seats {
+    rows.push([animal_names[seat], list_apprentices(lists.animals[seat])])
+  }
+
+  "THE LISTS\n{columns(rows)}"
+}
+
+// Has one line for each event, indented if it follows from the one above.
+fn proceedings(events: [Event]) -> Text {
   var lines: List<Text> = ["THE PROPOSALS"], is_trading = false, is_in_chain = false
   for event in events {
     if event is :walked_out(_, _) and not is_trading {
@@ -40,7 +58,7 @@ fn sentence(event: Event) -> Text {
   }
 }
 
-pub fn scoreboard(wishes: Wishes, matching: Matching) -> Text {
+fn scoreboard(wishes: Wishes, matching: Matching) -> Text {
   standings = scores.standings(wishes, matching)
   var rows: List<List<Text>> = [
     ["", "Apprentice", "Familiar", "True wish", "Points", "Familiar's points"],

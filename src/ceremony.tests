@@ -1,5 +1,4 @@
 import ./cast { Seat, class_size }
-import ./registrar { Lists }
 
 test "each kind of event has its line, under the one that began its chain" {
   lists = Lists {

@@ -1,0 +1,62 @@
+// Reads the lines that the player types.
+import printf
+import ./cast { Animal, Seat, animal_names, seats }
+import ./words { list_animals }
+
+pub type Command = submit(List<Animal>) | look | rules | help | quit
+
+pub type Mistake =
+  | unknown_command(word: Text)
+  | unknown_animal(word: Text)
+  | named_twice(Animal)
+  | usage(example: Text)
+
+pub fn Mistake.message(self) -> Text {
+  match self {
+    :unknown_command(word) => "There's no command {quoted(word)}. Type help to see them."
+    :unknown_animal(word) => "No animal is called {quoted(word)}. They are {list_animals(seats)}."
+    :named_twice(animal) => "{animal_names[animal]} can be on your list only once."
+    :usage(example) => "Write it like this: {example}"
+  }
+}
+
+fn quoted(word: Str) -> Text { "\"{printf.replace_control_chars(word)}\"" }
+
+// Case and commas don't matter. A blank line gives none.
+pub fn parse(line: Str) -> Command? {
+  plain = line.lower_ascii().replace(",", " ")
+  typed = plain.words().list()
+  verb = try typed.first()
+  names = typed[1..]
+  match verb {
+    "submit" => :submit(parse_list(names))
+    "look" => :look
+    "rules" => :rules
+    "help" | "?" => :help
+    "quit" => :quit
+    else => fail Mistake.unknown_command(verb)
+  }
+}
+
+fn parse_list(names: [Str]) -> List<Animal> {
+  claim if succeeds { result.size > 0 and result.all_distinct(animal => animal) }
+
+  if names.is_empty() { fail Mistake.usage("submit Soot Quill Wart") }
+  var list = List<Animal>()
+  for name in names {
+    animal = parse_animal(name)
+    if list.has(animal) { fail Mistake.named_twice(animal) }
+    list.push(animal)
+  }
+
+  list
+}
+
+fn parse_animal(word: Str) -> Animal {
+  find_name(animal_names, word) else fail Mistake.unknown_animal(word)
+}
+
+// The start of a name is enough, since no two of the cast share an initial.
+fn find_name(names: [Str], word: Str) -> Seat? {
+  seats.first_where(seat => names[seat].lower_ascii().starts_with(word))
+}
