@@ -1,20 +1,105 @@
 // The state of one Registration Day, up to the moment when the lists are handed in.
 import random
-import ./cast { Animal, Apprentice, player }
+import ./cast { Animal, Apprentice, class_size, player, seats }
 import ./registrar { Lists }
-import ./wishes { Notebook, Wishes }
+import ./wishes { Notebook, Wishes, move_up, place }
 
-pub type Day { pub readonly seed: Int, pub readonly wishes: Wishes }
+pub const allowance = 6
+
+pub type Subject = apprentice(Apprentice) | animal(Animal)
+
+pub type Purchase =
+  | ask(Subject)               // Learn a ranking, and keep up with it from then on.
+  | feed(Animal)               // Move up one place in the animal's ranking.
+  | tempt(Apprentice, Animal)  // Move the animal up one place in a classmate's ranking.
+
+pub table price(purchase: Purchase) -> Int {
+  :ask(_)      => 1
+  :feed(_)     => 2
+  :tempt(_, _) => 1
+}
+
+pub type Refusal = known_already | own_wishes | ask_first(Subject) | first_already | too_few_treats
+
+pub type Day {
+  pub readonly seed: Int,
+  pub readonly wishes: Wishes,
+  pub readonly purchases: [List<Purchase>; class_size],
+}
+  // Nobody spends treats that they don't have.
+  claim every bought in @purchases { bought.sum(purchase => price(purchase)) <= allowance }
 
 pub fn Day.new(seed: Int) -> Day {
   var rng = random.new(seed)
-  Day { seed, wishes: wishes.deal(edit rng) }
+  Day { seed, wishes: wishes.deal(edit rng), purchases: [List(); class_size] }
+}
+
+pub fn Day.treats_left(self, apprentice: Apprentice) -> Int {
+  claim 0 <= result <= allowance
+
+  allowance - @purchases[apprentice].sum(purchase => price(purchase))
+}
+
+fn Day.knows(self, apprentice: Apprentice, subject: Subject) -> Bool {
+  subject == :apprentice(apprentice) or @purchases[apprentice].has(:ask(subject))
+}
+
+// A ranking has to be known before it's swayed, or a refusal could give away who is first in it.
+pub fn Day.refusal(self, buyer: Apprentice, purchase: Purchase) -> Refusal? {
+  match purchase {
+    :ask(subject) => if @knows(buyer, subject) { return :known_already }
+    :feed(animal) => {
+      if not @knows(buyer, :animal(animal)) { return :ask_first(:animal(animal)) }
+      if place(@wishes.animals[animal], buyer) == 0 { return :first_already }
+    }
+    :tempt(classmate, animal) => {
+      if classmate == buyer { return :own_wishes }
+      if not @knows(buyer, :apprentice(classmate)) { return :ask_first(:apprentice(classmate)) }
+      if place(@wishes.apprentices[classmate], animal) == 0 { return :first_already }
+    }
+  }
+
+  if price(purchase) > @treats_left(buyer) { :too_few_treats } else { none }
+}
+
+pub fn Day.buy(edit self, buyer: Apprentice, purchase: Purchase) {
+  claim fails == ((old self).refusal(buyer, purchase) is not none)
+  claim if fails { identical(self, old self) }
+  claim if succeeds {
+    @treats_left(buyer) == (old self).treats_left(buyer) - price(purchase)
+  }
+
+  if @refusal(buyer, purchase) is some(reason) { fail reason }
+  @purchases[buyer].push(purchase)
+  match purchase {
+    :ask(_) => {}
+    :feed(animal) => move_up(edit @wishes.animals[animal], buyer)
+    :tempt(classmate, animal) => move_up(edit @wishes.apprentices[classmate], animal)
+  }
 }
 
 // All that this apprentice knows.
 pub fn Day.notebook(self, apprentice: Apprentice) -> Notebook {
+  // It has her own wishes and the rankings that she paid for, and no others.
+  claim every seat in 0..class_size {
+    is_known = seat == apprentice or @purchases[apprentice].has(:ask(:apprentice(seat)))
+    result.apprentices[seat] == if is_known { some(@wishes.apprentices[seat]) } else { none }
+  }
+
+  claim every seat in 0..class_size {
+    is_known = @purchases[apprentice].has(:ask(:animal(seat)))
+    result.animals[seat] == if is_known { some(@wishes.animals[seat]) } else { none }
+  }
+
   var notebook = Notebook {}
-  notebook.apprentices[apprentice] = @wishes.apprentices[apprentice]
+  for seat in 0..class_size {
+    if @knows(apprentice, :apprentice(seat)) {
+      notebook.apprentices[seat] = @wishes.apprentices[seat]
+    }
+
+    if @knows(apprentice, :animal(seat)) { notebook.animals[seat] = @wishes.animals[seat] }
+  }
+
   notebook
 }
 

@@ -22,6 +22,15 @@ pub fn place(ranking: Ranking, seat: Seat) -> Seat {
   ranking.find(seat) else panic("a ranking has everyone on it")
 }
 
+pub fn move_up(edit ranking: Ranking, seat: Seat) {
+  require place(ranking, seat) > 0
+
+  at = place(ranking, seat)
+
+  // allow(slow-guard): a ranking has only six names
+  ranking.swap(at - 1, at)
+}
+
 pub fn deal(edit rng: Rng) -> Wishes { Notebook {}.imagine(edit rng) }
 
 // Keeps the rankings that are known, and deals the others.
