@@ -9,6 +9,7 @@ pub type Animal = Seat
 pub const seats: List<Seat> = [0, 1, 2, 3, 4, 5]
 
 pub const player: Apprentice = 0
+pub const classmates: List<Apprentice> = seats.filter(seat => seat != player)
 
 pub const apprentice_names: [Str; class_size] = ["You", "Agnes", "Briar", "Cora", "Dulcie", "Edith"]
 

@@ -1,13 +1,16 @@
 // Reads the lines that the player types.
 import printf
-import ./cast { Animal, Seat, animal_names, seats }
-import ./words { list_animals }
+import ./cast { Animal, Apprentice, Seat, animal_names, apprentice_names, classmates, seats }
+import ./day { Purchase, Subject }
+import ./words { list_animals, list_apprentices }
 
-pub type Command = submit(List<Animal>) | look | rules | help | quit
+pub type Command = buy(Purchase) | submit(List<Animal>) | look | rules | help | quit
 
 pub type Mistake =
   | unknown_command(word: Text)
   | unknown_animal(word: Text)
+  | unknown_apprentice(word: Text)
+  | unknown_name(word: Text)
   | named_twice(Animal)
   | usage(example: Text)
 
@@ -15,6 +18,9 @@ pub fn Mistake.message(self) -> Text {
   match self {
     :unknown_command(word) => "There's no command {quoted(word)}. Type help to see them."
     :unknown_animal(word) => "No animal is called {quoted(word)}. They are {list_animals(seats)}."
+    :unknown_apprentice(word) =>
+      "No classmate is called {quoted(word)}. They are {list_apprentices(classmates)}."
+    :unknown_name(word) => "Nobody is called {quoted(word)}. Type look to see who's here."
     :named_twice(animal) => "{animal_names[animal]} can be on your list only once."
     :usage(example) => "Write it like this: {example}"
   }
@@ -29,6 +35,18 @@ pub fn parse(line: Str) -> Command? {
   verb = try typed.first()
   names = typed[1..]
   match verb {
+    "ask" => {
+      [name] = names else fail Mistake.usage("ask Soot")
+      :buy(:ask(parse_subject(name)))
+    }
+    "feed" => {
+      [name] = names else fail Mistake.usage("feed Soot")
+      :buy(:feed(parse_animal(name)))
+    }
+    "tempt" => {
+      [classmate, animal] = names else fail Mistake.usage("tempt Agnes Wart")
+      :buy(:tempt(parse_apprentice(classmate), parse_animal(animal)))
+    }
     "submit" => :submit(parse_list(names))
     "look" => :look
     "rules" => :rules
@@ -50,6 +68,15 @@ fn parse_list(names: [Str]) -> List<Animal> {
   }
 
   list
+}
+
+fn parse_subject(word: Str) -> Subject {
+  if find_name(animal_names, word) is some(animal) { return :animal(animal) }
+  :apprentice(find_name(apprentice_names, word) else fail Mistake.unknown_name(word))
+}
+
+fn parse_apprentice(word: Str) -> Apprentice {
+  find_name(apprentice_names, word) else fail Mistake.unknown_apprentice(word)
 }
 
 fn parse_animal(word: Str) -> Animal {

@@ -1,5 +1,3 @@
-import ./cast { apprentice_names }
-
 test "a list may have commas, capitals and initials" {
   expect parse("submit Soot Quill Wart") == :submit([1, 2, 5])
   expect parse("  SUBMIT s,qu , w\t") == :submit([1, 2, 5])
@@ -18,8 +16,19 @@ test "a bad list is refused" {
   expect parse("submit agnes") fails Mistake.unknown_animal("agnes")
 }
 
+test "each purchase takes the right kind and number of names" {
+  expect parse("ask soot") == :buy(:ask(:animal(1)))
+  expect parse("ask Cora") == :buy(:ask(:apprentice(3)))
+  expect parse("feed w") == :buy(:feed(5))
+  expect parse("tempt e q") == :buy(:tempt(5, 2))
+  expect parse(each("ask", "ask s q", "feed", "tempt a")) fails Mistake.usage(_)
+  expect parse("ask zed") fails Mistake.unknown_name("zed")
+  expect parse("feed cora") fails Mistake.unknown_animal("cora")
+  expect parse("tempt soot cora") fails Mistake.unknown_apprentice("soot")
+}
+
 test "no line can panic the parser, or get a control character echoed" (line: Text) {
-  _ = parse(each("", "submit ") + line) catch mistake {
+  _ = parse(each("", "submit ", "ask ", "feed ", "tempt ", "tempt a ") + line) catch mistake {
     expect not mistake.message().bytes.any(byte => byte < 32)
     return
   }

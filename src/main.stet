@@ -6,7 +6,7 @@ import io
 import ./cast { player }
 import ./ceremony
 import ./commands
-import ./day { Day }
+import ./day { Day, Purchase }
 import ./pages
 
 // Registration Day for Familiars, a matchmaking contest for apprentice witches.
@@ -25,14 +25,14 @@ fn main() -> u8 {
   0
 }
 
-fn play(day: Day) {
+fn play(take day: Day) {
   say(pages.welcome(day.seed))
   say(pages.notebook_page(day.notebook(player)))
   say(pages.help)
 
   var input = io.stdin()
   loop {
-    Console.print("What now?")
+    Console.print(pages.prompt(day.treats_left(player)))
     line = input.read_line() else break
     parsed = commands.parse(line.utf8_lossy()) catch mistake {
       say(mistake.message())
@@ -41,6 +41,7 @@ fn play(day: Day) {
 
     command = parsed else continue
     match command {
+      :buy(purchase) => say(spend(edit day, purchase))
       :submit(list) => return Console.print(ceremony.announce(day.wishes, day.collect_lists(list)))
       :look => say(pages.notebook_page(day.notebook(player)))
       :rules => say(pages.rules)
@@ -50,6 +51,11 @@ fn play(day: Day) {
   }
 
   Console.print("You slip away without handing in a list.")
+}
+
+fn spend(edit day: Day, purchase: Purchase) -> Text {
+  day.buy(player, purchase) catch refusal { return pages.explain(refusal) }
+  pages.receipt(day.notebook(player), purchase)
 }
 
 fn say(paragraph: Str) { Console.print("{paragraph}\n") }

@@ -1,7 +1,8 @@
 // What the player reads before handing in a list.
-import ./cast { apprentice_names, player, seats }
+import ./cast { animal_names, apprentice_names, player, seats }
+import ./day { Purchase, Refusal, Subject }
 import ./wishes { Notebook, Ranking }
-import ./words { animal_title, columns, list_animals, list_apprentices }
+import ./words { animal_title, columns, list_animals, list_apprentices, subject_name }
 
 pub fn welcome(seed: Int) -> Text {
   """
@@ -16,7 +17,10 @@ pub fn welcome(seed: Int) -> Text {
 
 pub const help = """
   COMMANDS (a name's first letter will do)
-    submit Soot Quill  hand in this list, best first, and hear the result
+    ask Soot           1 treat   learn an animal's ranking, or a classmate's
+    feed Soot          2 treats  move up one place in an animal's ranking
+    tempt Agnes Wart   1 treat   move an animal up one place in a classmate's
+    submit Soot Quill            hand in this list, best first, and hear the result
     look, rules, help, quit
   """
 
@@ -32,21 +36,58 @@ pub const rules = """
     Animals hand in their true rankings. Cats lean hard toward those who want them
     least, owls lean a little, and toads don't care.
 
+    You have to ask for a ranking before you can sway it. A swayed ranking is a true
+    wish. Treats that you don't spend are worth nothing.
+
     Everyone scores by their true wishes. A tie goes to the happier familiar.
   """
+
+pub fn prompt(treats_left: Int) -> Text {
+  "You have {treats_left.with_noun("treat", "treats")}. What now?"
+}
 
 // It's drawn from the notebook alone, so it can't give away what the player hasn't learned.
 pub fn notebook_page(notebook: Notebook) -> Text {
   var rows = List<List<Text>>()
   for seat in seats {
-    wishes = notebook.apprentices[seat].map(ranking => list_animals(ranking))
-    rows.push([apprentice_names[seat], wishes else "?"])
+    rows.push([apprentice_names[seat], entry(notebook, :apprentice(seat))])
   }
 
   for seat in seats {
-    wishes = notebook.animals[seat].map(ranking => list_apprentices(ranking))
-    rows.push([animal_title(seat), wishes else "?"])
+    rows.push([animal_title(seat), entry(notebook, :animal(seat))])
   }
 
   "YOUR NOTEBOOK (true wishes, best first)\n{columns(rows)}"
+}
+
+fn entry(notebook: Notebook, subject: Subject) -> Text {
+  known = match subject {
+    :apprentice(seat) => notebook.apprentices[seat].map(ranking => list_animals(ranking))
+    :animal(seat) => notebook.animals[seat].map(ranking => list_apprentices(ranking))
+  }
+
+  known else "?"
+}
+
+// The notebook is the one from after the purchase.
+pub fn receipt(notebook: Notebook, purchase: Purchase) -> Text {
+  match purchase {
+    :ask(subject) =>
+      "{subject_name(subject)} takes the treat and confides: {entry(notebook, subject)}."
+    :feed(animal) => "{animal_names[animal]} warms to you: {entry(notebook, :animal(animal))}."
+    :tempt(classmate, animal) => {
+      ranking = entry(notebook, :apprentice(classmate))
+      "{apprentice_names[classmate]} warms to {animal_names[animal]}: {ranking}."
+    }
+  }
+}
+
+pub fn explain(refusal: Refusal) -> Text {
+  match refusal {
+    :known_already => "You know that ranking already. Type look to see it."
+    :own_wishes => "Your own heart can't be bought."
+    :ask_first(subject) => "You can't sway a stranger. First ask {subject_name(subject)}."
+    :first_already => "There's no higher place than first, so you keep your treats."
+    :too_few_treats => "You don't have enough treats for that."
+  }
 }

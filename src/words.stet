@@ -1,10 +1,18 @@
 // Names and small phrases that several pages share.
 import unicode
 import ./cast { Animal, Apprentice, animal_names, apprentice_names, player, species }
+import ./day { Subject }
 
 // The apprentice's name as it's written in the middle of a sentence.
 pub fn whom(apprentice: Apprentice) -> Str {
   if apprentice == player { "you" } else { apprentice_names[apprentice] }
+}
+
+pub fn subject_name(subject: Subject) -> Str {
+  match subject {
+    :apprentice(apprentice) => whom(apprentice)
+    :animal(animal) => animal_names[animal]
+  }
 }
 
 pub fn animal_title(animal: Animal) -> Text { "{animal_names[animal]} the {species(animal).name}" }
