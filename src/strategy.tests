@@ -1,0 +1,56 @@
+fn outlook_of(truth: wishes.Wishes) -> Outlook {
+  Outlook { apprentice: 0, ranking: truth.apprentices[0], days: [truth.honest_lists()] }
+}
+
+// Every list that begins with `start` and names nobody twice.
+fn every_list(start: List<Animal>) -> List<List<Animal>> {
+  [start]
+    + seats.filter(animal => not start.has(animal)).flat_map(animal => every_list(start + [animal]))
+}
+
+test "the candidates are honest first, then shortened, then reordered" {
+  lists = candidates([3, 1, 4, 0, 5, 2])
+  expect lists[0] == [3, 1, 4, 0, 5, 2] and lists[1] == [3, 1, 4, 0, 5] and lists[5] == [3]
+  expect lists.has([1, 3, 4, 0, 5, 2]) and lists.has([3, 4]) and lists.has([2])
+  expect lists.all(list => list.size > 0 and Set.of(list).size == list.size)
+}
+
+test "when the day is known, no list at all beats the best candidate" {
+  all_lists = every_list([])
+  expect all_lists.size == 1957
+  var rng = random.new(1)
+  for _ in 0..20 {
+    outlook = outlook_of(wishes.deal(edit rng))
+    best = outlook.worth(outlook.best_list(0), 0)
+    expect all_lists.all(list => outlook.worth(list, 0) <= best)
+  }
+}
+
+test "lying could pay on most days, and the list stays honest on the others" {
+  var rng = random.new(1), paid = 0
+  for _ in 0..200 {
+    outlook = outlook_of(wishes.deal(edit rng))
+    best = outlook.best_list(0)
+    if outlook.worth(best, 0) > outlook.worth(outlook.ranking, 0) {
+      paid += 1
+    } else {
+      expect best == outlook.ranking
+    }
+  }
+
+  expect paid > 100
+}
+
+test "an apprentice who dreads going home alone hands in a longer list" {
+  var notebook = Notebook {}
+  notebook.apprentices[0] = seats
+  outlook = imagine(notebook, 0, 1)
+  expect outlook.best_list(0).size < outlook.best_list(1000).size
+}
+
+test "an apprentice who knows that her favorite loves her is sure of it" {
+  var notebook = Notebook {}
+  notebook.apprentices[0] = seats
+  notebook.animals[0] = seats
+  expect imagine(notebook, 0, 1).outcomes(seats).all(familiar => familiar == 0)
+}
