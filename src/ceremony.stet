@@ -1,19 +1,21 @@
 // What the registrar prints once the lists are in.
-import ./cast { Apprentice, animal_names, apprentice_names, player, seats, species }
+import ./cast { Animal, Apprentice, animal_names, apprentice_names, player, seats, species }
 import ./registrar { Event, Lists, Matching, Register }
 import ./scores { Standing }
-import ./wishes { Wishes, place }
+import ./wishes { Ranking, Wishes, place }
 import ./words { animal_title, columns, list_animals, list_apprentices, ordinals, whom }
 
 pub fn announce(wishes: Wishes, lists: Lists) -> Text {
   Register { matching, events } = registrar.register(lists)
-  [posted_lists(lists), proceedings(events), scoreboard(wishes, matching)].join("\n\n")
+  [posted_lists(wishes, lists), proceedings(events), scoreboard(wishes, matching)].join("\n\n")
 }
 
-fn posted_lists(lists: Lists) -> Text {
+fn posted_lists(wishes: Wishes, lists: Lists) -> Text {
   var rows = List<List<Text>>()
   for seat in seats {
-    rows.push([apprentice_names[seat], list_animals(lists.apprentices[seat])])
+    (ranking, list) = (wishes.apprentices[seat], lists.apprentices[seat])
+    rows.push([apprentice_names[seat], "{list_animals(list)} ({honesty(ranking, list)})"])
+    if list != ranking { rows.push(["", "  truly: {list_animals(ranking)}"]) }
   }
 
   for seat in seats {
@@ -21,6 +23,15 @@ fn posted_lists(lists: Lists) -> Text {
   }
 
   "THE LISTS\n{columns(rows)}"
+}
+
+fn honesty(ranking: Ranking, list: [Animal]) -> Str {
+  is_in_order = ranking.filter(animal => list.has(animal)) == list
+  if list.size == ranking.size {
+    if is_in_order { "honest" } else { "reordered" }
+  } else {
+    if is_in_order { "shortened" } else { "shortened and reordered" }
+  }
 }
 
 // Has one line for each event, indented if it follows from the one above.

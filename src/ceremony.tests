@@ -49,3 +49,11 @@ test "the scoreboard has every apprentice and every animal" {
     The Silver Broom goes to you and Agnes!
     """
 }
+
+test "a list is labeled by how it differs from the truth" {
+  ranking: Ranking = [3, 1, 4, 0, 5, 2]
+  expect honesty(ranking, ranking) == "honest"
+  expect honesty(ranking, [3, 4]) == "shortened"
+  expect honesty(ranking, [1, 3, 4, 0, 5, 2]) == "reordered"
+  expect honesty(ranking, [1, 3]) == "shortened and reordered"
+}

@@ -1,7 +1,6 @@
 // The state of one Registration Day, up to the moment when the lists are handed in.
 import random
 import ./cast { Animal, Apprentice, class_size, player, seats }
-import ./registrar { Lists }
 import ./wishes { Notebook, Wishes, move_up, place }
 
 pub const allowance = 6
@@ -101,11 +100,4 @@ pub fn Day.notebook(self, apprentice: Apprentice) -> Notebook {
   }
 
   notebook
-}
-
-// Puts the player's list with everyone else's.
-pub fn Day.collect_lists(self, list: [Animal]) -> Lists {
-  var lists = @wishes.honest_lists()
-  lists.apprentices[player] = copy list
-  lists
 }

@@ -5,6 +5,7 @@ import cli
 import io
 import ./cast { player }
 import ./ceremony
+import ./classmates
 import ./commands
 import ./day { Day, Purchase }
 import ./pages
@@ -42,7 +43,8 @@ fn play(take day: Day) {
     command = parsed else continue
     match command {
       :buy(purchase) => say(spend(edit day, purchase))
-      :submit(list) => return Console.print(ceremony.announce(day.wishes, day.collect_lists(list)))
+      :submit(list) =>
+        return Console.print(ceremony.announce(day.wishes, classmates.collect_lists(day, list)))
       :look => say(pages.notebook_page(day.notebook(player)))
       :rules => say(pages.rules)
       :help => say(pages.help)

@@ -13,7 +13,7 @@ fn transcript(input: Str) -> Text {
 test "a list is handed in, matched and scored" with scenarios {
   with_game(() => {
     printed = transcript("submit wart soot\n")
-    expect printed.contains("THE LISTS\n  You      Wart, Soot\n")
+    expect printed.contains("THE LISTS\n  You      Wart, Soot (shortened)\n")
     expect printed.contains("THE PROPOSALS\n  You proposed to Wart, who croaked yes.\n")
     expect printed.contains("The Silver Broom goes to")
   })
