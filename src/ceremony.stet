@@ -1,13 +1,43 @@
 // What the registrar prints once the lists are in.
 import ./cast { Animal, Apprentice, animal_names, apprentice_names, player, seats, species }
+import ./day { Day, Purchase }
 import ./registrar { Event, Lists, Matching, Register }
 import ./scores { Standing }
 import ./wishes { Ranking, Wishes, place }
-import ./words { animal_title, columns, list_animals, list_apprentices, ordinals, whom }
+import ./words {
+  animal_title, columns, list_animals, list_apprentices, ordinals, subject_name, whom,
+}
 
-pub fn announce(wishes: Wishes, lists: Lists) -> Text {
+pub fn announce(day: Day, lists: Lists) -> Text {
   Register { matching, events } = registrar.register(lists)
-  [posted_lists(wishes, lists), proceedings(events), scoreboard(wishes, matching)].join("\n\n")
+  sections = [
+    spending(day),
+    posted_lists(day.wishes, lists),
+    proceedings(events),
+    scoreboard(day.wishes, matching),
+  ]
+  sections.join("\n\n")
+}
+
+fn spending(day: Day) -> Text {
+  var rows = List<List<Text>>()
+  for seat in seats {
+    deeds = day.purchases[seat].map(purchase => deed(purchase))
+    rows.push([
+      apprentice_names[seat],
+      if deeds.is_empty() { "spent none" } else { deeds.join(", ") },
+    ])
+  }
+
+  "THE TREATS\n{columns(rows)}"
+}
+
+fn deed(purchase: Purchase) -> Text {
+  match purchase {
+    :ask(subject) => "asked {subject_name(subject)}"
+    :feed(animal) => "fed {animal_names[animal]}"
+    :tempt(classmate, animal) => "tempted {whom(classmate)} with {animal_names[animal]}"
+  }
 }
 
 fn posted_lists(wishes: Wishes, lists: Lists) -> Text {

@@ -1,9 +1,42 @@
 // How the computer's apprentices play. Each decides from her own notebook.
-import ./cast { Animal, Apprentice, class_size, player }
-import ./day { Day }
+import ./cast { Animal, Apprentice, class_size, classmates, player }
+import ./day { Day, Purchase, price }
 import ./registrar { Lists }
 import ./strategy
-import ./wishes { Notebook }
+import ./wishes { Notebook, place }
+
+// They spend their treats before the player does, so nothing that the player learns goes stale.
+pub fn spend_treats(edit day: Day) {
+  for classmate in classmates {
+    while next_purchase(day.notebook(classmate), classmate, day.treats_left(classmate))
+        is some(purchase) {
+      day.buy(classmate, purchase) catch _ { panic("a classmate knows what she may buy") }
+    }
+  }
+}
+
+// She asks her two favorites, and feeds the one that's nearer to putting her first.
+// Any treats that are left go on asking the other animals.
+fn next_purchase(notebook: Notebook, classmate: Apprentice, treats: Int) -> Purchase? {
+  ranking = notebook.apprentices[classmate] else panic("an apprentice knows her own wishes")
+  var options = List<Purchase>()
+  for animal in ranking[..2] {
+    if notebook.animals[animal] is none { options.push(:ask(:animal(animal))) }
+  }
+
+  rivals_ahead = ranking[..2].filter_map(
+    animal => notebook.animals[animal].map(tastes => (place(tastes, classmate), animal))
+  )
+  for (rivals, animal) in rivals_ahead.sorted_by(((rivals, _)) => rivals) {
+    if rivals > 0 { options.push(:feed(animal)) }
+  }
+
+  for animal in ranking[2..] {
+    if notebook.animals[animal] is none { options.push(:ask(:animal(animal))) }
+  }
+
+  options.first_where(option => price(option) <= treats)
+}
 
 // How many points she'd give up to avoid going home alone.
 table dread(classmate: Apprentice) -> Int {

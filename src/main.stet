@@ -27,6 +27,7 @@ fn main() -> u8 {
 }
 
 fn play(take day: Day) {
+  classmates.spend_treats(edit day)
   say(pages.welcome(day.seed))
   say(pages.notebook_page(day.notebook(player)))
   say(pages.help)
@@ -44,7 +45,7 @@ fn play(take day: Day) {
     match command {
       :buy(purchase) => say(spend(edit day, purchase))
       :submit(list) =>
-        return Console.print(ceremony.announce(day.wishes, classmates.collect_lists(day, list)))
+        return Console.print(ceremony.announce(day, classmates.collect_lists(day, list)))
       :look => say(pages.notebook_page(day.notebook(player)))
       :rules => say(pages.rules)
       :help => say(pages.help)

@@ -29,6 +29,7 @@ test "treats reveal and sway rankings, and the animal hands in its new one" with
       "Agnes warms to Soot: Soot, Mittens, Vesper, Quill, Wart, Pudding.",
       "You don't have enough treats for that.\n\nYou have 1 treat.",
       "  Pudding the toad  Edith, Briar, Cora, Agnes, You, Dulcie\n  Wart the toad     ?\n",
+      "  You     asked Pudding, fed Pudding, asked Agnes, tempted Agnes with Soot\n  Agnes   asked",
       "  Pudding  Edith, Briar, Cora, Agnes, You, Dulcie\n",
     ] {
       expect printed.contains(line)

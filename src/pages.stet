@@ -39,6 +39,9 @@ pub const rules = """
     You have to ask for a ranking before you can sway it. A swayed ranking is a true
     wish. Treats that you don't spend are worth nothing.
 
+    Your classmates have spent their treats already. They'll test shortened and
+    reordered lists against what they know, and none of them will see yours.
+
     Everyone scores by their true wishes. A tie goes to the happier familiar.
   """
 

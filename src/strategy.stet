@@ -1,9 +1,9 @@
 // Tests a list by running the registrar on days that agree with what an apprentice knows.
-import random
+import random { Rng }
 import ./cast { Animal, Apprentice, class_size, seats }
 import ./registrar { Lists }
 import ./scores
-import ./wishes { Notebook, Ranking }
+import ./wishes { Notebook, Ranking, move_up, place }
 
 const imagined_day_count = 200
 
@@ -13,16 +13,26 @@ pub data Outlook { apprentice: Apprentice, ranking: Ranking, days: List<Lists> }
 // The seed only rolls her dice. They have a stream of their own, so they say nothing of the deal.
 pub fn imagine(notebook: Notebook, apprentice: Apprentice, seed: Int) -> Outlook {
   var rng = random.stream(seed, 1 + apprentice), days = List<Lists>()
-  for _ in 0..imagined_day_count {
-    var lists = notebook.imagine(edit rng).honest_lists()
-
-    // She expects the others to shorten their lists too, but can't tell how far.
-    for seat in seats { lists.apprentices[seat].truncate(rng.between(2, class_size)) }
-    days.push(lists)
-  }
-
+  for _ in 0..imagined_day_count { days.push(imagine_day(notebook, apprentice, edit rng)) }
   ranking = notebook.apprentices[apprentice] else panic("an apprentice knows her own wishes")
   Outlook { apprentice, ranking, days }
+}
+
+// She expects each of the others to have fed one of her two favorites, and to shorten her list.
+fn imagine_day(notebook: Notebook, apprentice: Apprentice, edit rng: Rng) -> Lists {
+  var guess = notebook.imagine(edit rng)
+  for other in seats {
+    fed = guess.apprentices[other][rng.below(2)]
+    if other != apprentice
+        and notebook.animals[fed] is none
+        and place(guess.animals[fed], other) > 0 {
+      move_up(edit guess.animals[fed], other)
+    }
+  }
+
+  var lists = guess.honest_lists()
+  for seat in seats { lists.apprentices[seat].truncate(rng.between(2, class_size)) }
+  lists
 }
 
 // The familiar that this list would bring her on each of the days.
