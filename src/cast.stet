@@ -19,9 +19,9 @@ pub const animal_names: [Str; class_size] = [
 
 // Contrariness is how strongly an animal leans toward the apprentices who want it least.
 pub table Species | contrariness: F64 | yes: Str      | no: Str {
-  cat             | 2.0               | "purred yes"  | "hissed no"
-  owl             | 1.0               | "hooted yes"  | "screeched no"
-  toad            | 0.0               | "croaked yes" | "burped no"
+  cat             | 4.0               | "purred yes"  | "hissed no"
+  owl             | 2.0               | "hooted yes"  | "screeched no"
+  toad            | 1.0               | "croaked yes" | "burped no"
 }
 
 pub table species(animal: Animal) -> Species {

@@ -38,13 +38,14 @@ fn next_purchase(notebook: Notebook, classmate: Apprentice, treats: Int) -> Purc
   options.first_where(option => price(option) <= treats)
 }
 
-// How many points she'd give up to avoid going home alone.
+// How many points she'd give up to avoid going home alone. A short list holds the animals back for
+// everyone, so if they were all bold, the player's own list would hardly matter.
 table dread(classmate: Apprentice) -> Int {
-  1    => 20
-  2    => 0
-  3    => 6
-  4    => 0
-  else => 3
+  1    => 200
+  2    => 5
+  3    => 60
+  4    => 15
+  else => 30
 }
 
 fn choose_list(notebook: Notebook, classmate: Apprentice, seed: Int) -> List<Animal> {

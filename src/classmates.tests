@@ -11,7 +11,7 @@ test "classmates spend all their treats on what's allowed, and none of the playe
   var day = Day.new(seed)
   spend_treats(edit day)
   expect classmates.all(classmate => day.treats_left(classmate) == 0)
-  expect day.treats_left(player) == 6
+  expect day.treats_left(player) == 5
 }
 
 test "a classmate asks her two favorites, and feeds the likelier one until she's first" {

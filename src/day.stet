@@ -3,7 +3,7 @@ import random
 import ./cast { Animal, Apprentice, class_size, player, seats }
 import ./wishes { Notebook, Wishes, move_up, place }
 
-pub const allowance = 6
+pub const allowance = 5
 
 pub type Subject = apprentice(Apprentice) | animal(Animal)
 

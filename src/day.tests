@@ -1,19 +1,19 @@
-// With seed 7, the player is 2nd for Soot, 6th for Pudding and 1st for Wart.
+// With seed 7, the player is 1st for Mittens and 6th for Pudding.
+const mittens: Animal = 0
 const soot: Animal = 1
 const pudding: Animal = 4
-const wart: Animal = 5
 const agnes: Apprentice = 1
 
 test "feeding an animal moves the buyer up one place, until the treats run out" {
   var day = Day.new(7)
   day.buy(player, :ask(:animal(pudding)))
-  expect day.notebook(player).animals[pudding] == [5, 2, 3, 1, 4, 0]
+  expect day.notebook(player).animals[pudding] == [5, 2, 1, 3, 4, 0]
   day.buy(player, :feed(pudding))
-  day.buy(player, :feed(pudding))
-  expect day.notebook(player).animals[pudding] == [5, 2, 3, 0, 1, 4]
+  day.buy(player, :ask(:animal(soot)))
+  expect day.notebook(player).animals[pudding] == [5, 2, 1, 3, 0, 4]
   expect day.treats_left(player) == 1
   expect day.buy(player, :feed(pudding)) fails :too_few_treats
-  day.buy(player, :ask(:animal(soot)))
+  day.buy(player, :ask(:animal(mittens)))
   expect day.treats_left(player) == 0 and day.treats_left(agnes) == allowance
 }
 
@@ -28,12 +28,12 @@ test "tempting a classmate moves the animal up one place in her true wishes" {
 
 test "a purchase that would do nothing, or give a secret away, is refused" {
   var day = Day.new(7)
-  expect day.buy(player, :feed(wart)) fails :ask_first(:animal(5))
-  expect day.buy(player, :tempt(agnes, 0)) fails :ask_first(:apprentice(1))
+  expect day.buy(player, :feed(mittens)) fails :ask_first(:animal(0))
+  expect day.buy(player, :tempt(agnes, mittens)) fails :ask_first(:apprentice(1))
   expect day.buy(player, :tempt(player, soot)) fails :own_wishes
   expect day.buy(player, :ask(:apprentice(player))) fails :known_already
-  day.buy(player, :ask(:animal(wart)))
-  expect day.buy(player, :ask(:animal(wart))) fails :known_already
-  expect day.buy(player, :feed(wart)) fails :first_already
+  day.buy(player, :ask(:animal(mittens)))
+  expect day.buy(player, :ask(:animal(mittens))) fails :known_already
+  expect day.buy(player, :feed(mittens)) fails :first_already
   expect day.treats_left(player) == allowance - 1
 }

@@ -21,16 +21,16 @@ test "a list is handed in, matched and scored" with scenarios {
 
 test "treats reveal and sway rankings, and the animal hands in its new one" with scenarios {
   with_game(() => {
-    printed = transcript("feed p\nask p\nfeed p\nask a\ntempt a s\nfeed p\nlook\nsubmit p\n")
+    printed = transcript("feed p\nask p\nfeed p\nask a\nfeed p\ntempt a s\nlook\nsubmit p\n")
     for line in [
-      "You can't sway a stranger. First ask Pudding.\n\nYou have 6 treats.",
-      "Pudding takes the treat and confides: Edith, Briar, Cora, Agnes, Dulcie, You.",
-      "Pudding warms to you: Edith, Briar, Cora, Agnes, You, Dulcie.\n\nYou have 3 treats.",
+      "You can't sway a stranger. First ask Pudding.\n\nYou have 5 treats.",
+      "Pudding takes the treat and confides: Edith, Briar, Agnes, Cora, Dulcie, You.",
+      "Pudding warms to you: Edith, Briar, Agnes, Cora, You, Dulcie.\n\nYou have 2 treats.",
       "Agnes warms to Soot: Soot, Mittens, Vesper, Quill, Wart, Pudding.",
       "You don't have enough treats for that.\n\nYou have 1 treat.",
-      "  Pudding the toad  Edith, Briar, Cora, Agnes, You, Dulcie\n  Wart the toad     ?\n",
+      "  Pudding the toad  Edith, Briar, Agnes, Cora, You, Dulcie\n  Wart the toad     ?\n",
       "  You     asked Pudding, fed Pudding, asked Agnes, tempted Agnes with Soot\n  Agnes   asked",
-      "  Pudding  Edith, Briar, Cora, Agnes, You, Dulcie\n",
+      "  Pudding  Edith, Briar, Agnes, Cora, You, Dulcie\n",
     ] {
       expect printed.contains(line)
     }

@@ -31,7 +31,7 @@ fn imagine_day(notebook: Notebook, apprentice: Apprentice, edit rng: Rng) -> Lis
   }
 
   var lists = guess.honest_lists()
-  for seat in seats { lists.apprentices[seat].truncate(rng.between(2, class_size)) }
+  for seat in seats { lists.apprentices[seat].truncate(rng.between(3, class_size)) }
   lists
 }
 

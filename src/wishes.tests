@@ -15,7 +15,7 @@ test "what's known is kept" (seed: Int, seat: Seat) {
   expect guess.animals[seat] == truth.animals[seat]
 }
 
-test "cats snub their admirers most, owls less, and toads not at all" {
+test "cats snub their admirers most, owls less, and toads least" {
   var rng = random.new(1), admirer_places = List.filled(class_size, List<Int>())
   for _ in 0..3000 {
     wishes = deal(edit rng)
@@ -25,5 +25,5 @@ test "cats snub their admirers most, owls less, and toads not at all" {
 
   means = admirer_places.map(places => F64(places.sum()) / F64(places.size))
   (cat, owl, toad) = (means[0], means[2], means[4])
-  expect cat > owl > toad + 1.0 and 2.3 < toad < 2.7
+  expect cat > owl > toad > 3.5  // By chance alone, each would be 2.5.
 }
