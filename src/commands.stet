@@ -4,7 +4,15 @@ import ./cast { Animal, Apprentice, Seat, animal_names, apprentice_names, classm
 import ./day { Purchase, Subject }
 import ./words { list_animals, list_apprentices }
 
-pub type Command = buy(Purchase) | submit(List<Animal>) | look | rules | help | quit
+pub type Command =
+  | buy(Purchase)
+  | try_list(List<Animal>)
+  | try_shortenings
+  | submit(List<Animal>)
+  | look
+  | rules
+  | help
+  | quit
 
 pub type Mistake =
   | unknown_command(word: Text)
@@ -47,6 +55,7 @@ pub fn parse(line: Str) -> Command? {
       [classmate, animal] = names else fail Mistake.usage("tempt Agnes Wart")
       :buy(:tempt(parse_apprentice(classmate), parse_animal(animal)))
     }
+    "try" => if names.is_empty() { :try_shortenings } else { :try_list(parse_list(names)) }
     "submit" => :submit(parse_list(names))
     "look" => :look
     "rules" => :rules

@@ -1,6 +1,7 @@
 test "a list may have commas, capitals and initials" {
   expect parse("submit Soot Quill Wart") == :submit([1, 2, 5])
   expect parse("  SUBMIT s,qu , w\t") == :submit([1, 2, 5])
+  expect parse("try w s") == :try_list([5, 1]) and parse("try") == :try_shortenings
   expect parse(" ") is none
 }
 
@@ -28,7 +29,9 @@ test "each purchase takes the right kind and number of names" {
 }
 
 test "no line can panic the parser, or get a control character echoed" (line: Text) {
-  _ = parse(each("", "submit ", "ask ", "feed ", "tempt ", "tempt a ") + line) catch mistake {
+  _ = parse(
+    each("", "submit ", "try ", "ask ", "feed ", "tempt ", "tempt a ") + line
+  ) catch mistake {
     expect not mistake.message().bytes.any(byte => byte < 32)
     return
   }

@@ -9,6 +9,7 @@ import ./classmates
 import ./commands
 import ./day { Day, Purchase }
 import ./pages
+import ./strategy { Outlook }
 
 // Registration Day for Familiars, a matchmaking contest for apprentice witches.
 data Options {
@@ -44,6 +45,11 @@ fn play(take day: Day) {
     command = parsed else continue
     match command {
       :buy(purchase) => say(spend(edit day, purchase))
+      :try_list(list) => say(pages.crystal_ball(players_outlook(day), [list]))
+      :try_shortenings => {
+        outlook = players_outlook(day)
+        say(pages.crystal_ball(outlook, strategy.shortenings(outlook.ranking)))
+      }
       :submit(list) =>
         return Console.print(ceremony.announce(day, classmates.collect_lists(day, list)))
       :look => say(pages.notebook_page(day.notebook(player)))
@@ -60,5 +66,7 @@ fn spend(edit day: Day, purchase: Purchase) -> Text {
   day.buy(player, purchase) catch refusal { return pages.explain(refusal) }
   pages.receipt(day.notebook(player), purchase)
 }
+
+fn players_outlook(day: Day) -> Outlook { strategy.imagine(day.notebook(player), player, day.seed) }
 
 fn say(paragraph: Str) { Console.print("{paragraph}\n") }

@@ -37,6 +37,15 @@ test "treats reveal and sway rankings, and the animal hands in its new one" with
   })
 }
 
+test "the crystal ball is free, and changes nothing" with scenarios {
+  with_game(() => {
+    printed = transcript("try\ntry q p\nsubmit q\n")
+    expect printed.contains("\n  P Q W S V M  ") and printed.contains("\n  Q P  ")
+    expect printed.count("You have 5 treats.") == 3
+    expect printed.cut_text("THE TREATS").1 == transcript("submit q\n").cut_text("THE TREATS").1
+  })
+}
+
 test "a mistake is explained, and the day goes on" with scenarios {
   with_game(() => {
     printed = transcript("dance\n\nsubmit soot soot\nsubmit soot")

@@ -1,6 +1,8 @@
 // What the player reads before handing in a list.
-import ./cast { animal_names, apprentice_names, player, seats }
+import unicode
+import ./cast { Animal, animal_names, apprentice_names, player, seats }
 import ./day { Purchase, Refusal, Subject }
+import ./strategy { Outlook }
 import ./wishes { Notebook, Ranking }
 import ./words { animal_title, columns, list_animals, list_apprentices, subject_name }
 
@@ -20,6 +22,8 @@ pub const help = """
     ask Soot           1 treat   learn an animal's ranking, or a classmate's
     feed Soot          2 treats  move up one place in an animal's ranking
     tempt Agnes Wart   1 treat   move an animal up one place in a classmate's
+    try                free      see the odds for your honest list, cut at each length
+    try Soot Quill     free      see the odds for any list
     submit Soot Quill            hand in this list, best first, and hear the result
     look, rules, help, quit
   """
@@ -93,4 +97,31 @@ pub fn explain(refusal: Refusal) -> Text {
     :first_already => "There's no higher place than first, so you keep your treats."
     :too_few_treats => "You don't have enough treats for that."
   }
+}
+
+// How often each list would bring each animal, in the order of the player's true wishes.
+pub fn crystal_ball(outlook: Outlook, lists: [List<Animal>]) -> Text {
+  day_count = outlook.days.size
+  var heading: List<Text> = ["List"]
+  for animal in outlook.ranking { heading.push(animal_names[animal]) }
+  var rows: List<List<Text>> = [heading + ["nobody", "Points"]]
+  for list in lists {
+    outcomes = outlook.outcomes(list)
+    var row: List<Text> = [list.map(animal => animal_names[animal][..1]).join(" ")]
+    for animal in outlook.ranking {
+      row.push(share(outcomes.count(outcome => outcome == animal), day_count))
+    }
+
+    row.push(share(outcomes.count(outcome => outcome is none), day_count))
+    row.push((F64(outlook.worth(list, 0)) / F64(day_count)).to_fixed(1))
+    rows.push(row)
+  }
+
+  var alignments = List.filled(rows[0].size, unicode.Align.right)
+  alignments[0] = :left
+  "THE CRYSTAL BALL ({day_count} guesses at what you don't know)\n{columns(rows, alignments)}"
+}
+
+fn share(count: Int, total: Int) -> Text {
+  if count == 0 { "-" } else { "{(100.0 * F64(count) / F64(total)).to_fixed(0)}%" }
 }
