@@ -3,6 +3,7 @@ import ./cast { Animal, Apprentice, animal_names, apprentice_names, player, seat
 import ./day { Day, Purchase }
 import ./registrar { Event, Lists, Matching, Register }
 import ./scores { Standing }
+import ./strategy { Outlook }
 import ./wishes { Ranking, Wishes, place }
 import ./words {
   animal_title, columns, list_animals, list_apprentices, ordinals, subject_name, whom,
@@ -15,6 +16,7 @@ pub fn announce(day: Day, lists: Lists) -> Text {
     posted_lists(day.wishes, lists),
     proceedings(events),
     scoreboard(day.wishes, matching),
+    hindsight(day.wishes.apprentices[player], lists),
   ]
   sections.join("\n\n")
 }
@@ -133,4 +135,30 @@ fn score_row(wishes: Wishes, matching: Matching, standing: Standing) -> List<Tex
 fn prize_giving(winners: [Apprentice]) -> Text {
   names = winners.map(winner => whom(winner)).join(" and ")
   "The Silver Broom goes to {names}{if winners.has(player) { "!" } else { "." }}"
+}
+
+// What the player's other lists would have brought, with everyone else's as they were.
+fn hindsight(ranking: Ranking, lists: Lists) -> Text {
+  outlook = Outlook { apprentice: player, ranking, days: [lists] }
+  (submitted, best) = (lists.apprentices[player], outlook.best_list(0))
+  var lines: List<Text> = ["IN HINDSIGHT"]
+  if submitted != ranking {
+    lines.push("  Honesty would have brought you {prize(outlook, ranking)}.")
+  }
+
+  lines.push(
+    if outlook.worth(best, 0) > outlook.worth(submitted, 0) {
+      "  The best you could have had was {prize(outlook, best)}, with this list:\n  {list_animals(best)}."
+    } else {
+      "  No list would have earned you more than yours did."
+    }
+  )
+
+  lines.join("\n")
+}
+
+fn prize(outlook: Outlook, list: [Animal]) -> Text {
+  familiar = outlook.outcomes(list)[0]
+  name = if familiar is some(animal) { animal_names[animal] } else { "nobody" }
+  "{name} ({scores.points(outlook.ranking, familiar).with_noun("point", "points")})"
 }

@@ -57,3 +57,24 @@ test "a list is labeled by how it differs from the truth" {
   expect honesty(ranking, [1, 3, 4, 0, 5, 2]) == "reordered"
   expect honesty(ranking, [1, 3]) == "shortened and reordered"
 }
+
+test "hindsight names a better list only if there was one" {
+  // Mittens and Soot would swap the player and Agnes, unless the player leaves Soot out.
+  var lists = Lists {
+    apprentices: [seats, [1, 0], [], [], [], []],
+    animals: [[1, 0], [0, 1], [], [], [], []],
+  }
+
+  expect hindsight(seats, lists) == """
+    IN HINDSIGHT
+      The best you could have had was Mittens (10 points), with this list:
+      Mittens.
+    """
+
+  lists.apprentices[player] = [0, 5]
+  expect hindsight(seats, lists) == """
+    IN HINDSIGHT
+      Honesty would have brought you Soot (7 points).
+      No list would have earned you more than yours did.
+    """
+}

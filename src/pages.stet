@@ -10,10 +10,11 @@ pub fn welcome(seed: Int) -> Text {
   """
     REGISTRATION DAY FOR FAMILIARS (seed {seed})
 
-    Six apprentices, six animals and one Silver Broom. You score 10, 7, 5, 3, 2 or 1
-    for the familiar that you truly wish for 1st to 6th, and 0 for none. But your
-    list needn't be honest. Name everyone, and the animals may pass you down to your
-    last choice as they trade up. Name too few, and you may go home alone.
+    Six apprentices, six animals, and a Silver Broom for the best match. You score
+    10, 7, 5, 3, 2 or 1 by how much you truly wish for your familiar, and 0 if you
+    have none. But the list that you hand in needn't be honest. Name every animal,
+    and they may pass you down to your last choice as they trade up. Name too few,
+    and you may go home alone.
     """
 }
 
@@ -22,9 +23,9 @@ pub const help = """
     ask Soot           1 treat   learn an animal's ranking, or a classmate's
     feed Soot          2 treats  move up one place in an animal's ranking
     tempt Agnes Wart   1 treat   move an animal up one place in a classmate's
-    try                free      see the odds for your honest list, cut at each length
-    try Soot Quill     free      see the odds for any list
-    submit Soot Quill            hand in this list, best first, and hear the result
+    try                free      see the odds of your honest list, at each length
+    try Soot Quill     free      see the odds of any list
+    submit Soot Quill            hand in this list, best first, and end the day
     look, rules, help, quit
   """
 
