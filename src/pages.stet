@@ -38,11 +38,11 @@ pub const rules = """
     follow would bring it someone better, and stays put if they wouldn't. So an
     apprentice with nobody left on her list is hard to get rid of.
 
-    Animals hand in their true rankings. They're contrary, and lean toward those who
-    want them least: cats most of all, then owls, and toads only a little.
+    Animals hand in their true rankings. They're contrary, and lean toward those
+    who want them least: cats most of all, then owls, and toads only a little.
 
-    You have to ask for a ranking before you can sway it. A swayed ranking is a true
-    wish. Treats that you don't spend are worth nothing.
+    You have to ask for a ranking before you can sway it. A swayed ranking is a
+    true wish. Treats that you don't spend are worth nothing.
 
     Your classmates have spent their treats already. They'll test shortened and
     reordered lists against what they know, and none of them will see yours.
