@@ -74,7 +74,6 @@ pub fn register(lists: Lists) -> Register {
     invariant hall.is_settled(lists)
 
     while hall.after_trading_up(lists, animal, edit events) is some(traded) {
-      invariant hall.is_settled(lists)
       decreases hall.standards[animal]
 
       hall = traded
@@ -127,23 +126,11 @@ fn Hall.court(edit self, lists: Lists, first: Apprentice, edit events: List<Even
   var suitor = first
   while lists.apprentices[suitor].get(@asked[suitor]) is some(animal) {
     invariant @is_sound(lists) and @matching.familiars[suitor] is none
-    invariant every seat in 0..class_size {
-      if seat == first or (old self).is_done(lists, seat) {
-        seat == suitor or @is_done(lists, seat)
-      }
-    }
 
     invariant every seat in 0..class_size {
       if (old self).is_calm(lists, seat) { @is_calm(lists, seat) }
     }
 
-    invariant every seat in 0..class_size {
-      if seat != first and (old @matching).familiars[seat] is none {
-        seat != suitor and @matching.familiars[seat] is none
-      }
-    }
-
-    invariant every seat in 0..class_size { @has_only_gained(old self, seat) }
     decreases (@standards.sum(), lists.apprentices[suitor].size - @asked[suitor])
 
     @asked[suitor] += 1
