@@ -133,7 +133,7 @@ fn score_row(wishes: Wishes, matching: Matching, standing: Standing) -> List<Tex
 }
 
 fn prize_giving(winners: [Apprentice]) -> Text {
-  names = winners.map(winner => whom(winner)).join(" and ")
+  names = words.and_list(winners.map(winner => whom(winner)))
   "The Silver Broom goes to {names}{if winners.has(player) { "!" } else { "." }}"
 }
 

@@ -1,6 +1,6 @@
 // Names and small phrases that several pages share.
 import unicode
-import ./cast { Animal, Apprentice, animal_names, apprentice_names, player, species }
+import ./cast { Animal, Apprentice, animal_names, apprentice_names, class_size, player, species }
 import ./day { Subject }
 
 // The apprentice's name as it's written in the middle of a sentence.
@@ -23,7 +23,15 @@ pub fn list_apprentices(list: [Apprentice]) -> Text {
   list.map(apprentice => apprentice_names[apprentice]).join(", ")
 }
 
-pub const ordinals: [Str; 6] = ["1st", "2nd", "3rd", "4th", "5th", "6th"]
+pub fn and_list(names: [Str]) -> Text {
+  if names.size <= 2 { return names.join(" and ") }
+  "{names[..names.size - 1].join(", ")} and {names[names.size - 1]}"
+}
+
+expect and_list(["you"]) == "you"
+expect and_list(["you", "Agnes", "Cora"]) == "you, Agnes and Cora"
+
+pub const ordinals: [Str; class_size] = ["1st", "2nd", "3rd", "4th", "5th", "6th"]
 
 // Lines up the rows in indented columns. The last line has no line break.
 pub fn columns(rows: [List<Text>], alignments: [unicode.Align] = []) -> Text {
