@@ -1,5 +1,4 @@
 // What everyone truly wants, and how that's dealt at the start of the day.
-import arrays
 import random { Rng }
 import ./cast { Animal, Apprentice, Seat, class_size, seats, species }
 import ./registrar { Lists }
@@ -62,8 +61,11 @@ fn deal_animal(animal: Animal, admirers: [Ranking; class_size], edit rng: Rng) -
 }
 
 pub fn Wishes.honest_lists(self) -> Lists {
-  Lists {
-    apprentices: arrays.map(@apprentices, ranking => copy ranking[..]),
-    animals: arrays.map(@animals, ranking => copy ranking[..]),
+  var lists = Lists { apprentices: [List(); class_size], animals: [List(); class_size] }
+  for seat in 0..class_size {
+    lists.apprentices[seat] = @apprentices[seat]
+    lists.animals[seat] = @animals[seat]
   }
+
+  lists
 }
