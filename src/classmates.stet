@@ -41,11 +41,11 @@ fn next_purchase(notebook: Notebook, classmate: Apprentice, treats: Int) -> Purc
 // How many points she'd give up to avoid going home alone. A short list holds the animals back for
 // everyone, so if they were all bold, the player's own list would hardly matter.
 table dread(classmate: Apprentice) -> Int {
-  1    => 200
-  2    => 5
-  3    => 60
-  4    => 15
-  else => 30
+  1    => 200  // Agnes
+  2    => 5    // Briar
+  3    => 60   // Cora
+  4    => 15   // Dulcie
+  else => 30   // Edith
 }
 
 fn choose_list(notebook: Notebook, classmate: Apprentice, seed: Int) -> List<Animal> {
