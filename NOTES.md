@@ -18,3 +18,21 @@
 5. The registrar prints every proposal and jilting, and they add up to the final matches.
 6. Everyone is scored by their true wishes, whatever they handed in.
 7. Nobody spends treats that they don't have, and a refused purchase costs nothing.
+
+## Other rules
+- A game is one day. A 1st to 6th true wish scores 10, 7, 5, 3, 2 or 1, and no partner scores 0.
+- A tie goes to the apprentice whose familiar scored more. If that's equal too, the place is shared.
+- Apprentices begin proposing in seat order, the player first, and animals trade up in seat order.
+- An animal that couldn't do better by leaving stays put, and nothing is printed for it.
+- Animals hand in their true rankings, which lean toward the apprentices who want them least: cats'
+  most, then owls', then toads'.
+- Classmates get five treats too, and spend them before the player does. They only ask and feed
+  animals.
+- A ranking that has been asked for stays up to date in the buyer's notebook, so a classmate may see
+  the effect of the player's treats.
+- Asking twice, tempting yourself and swaying someone who is already first are refused.
+- A classmate tests her honest list, each way of moving one animal in it, and each of those cut
+  short, on 200 imagined days. Agnes most dreads going home alone, and Briar least.
+- A list names at least one animal, and none twice. A line that can't be understood costs nothing.
+- `quit`, or the end of the input, ends the day with no matching and exit code 0. A bad option or
+  unreadable input exits with 2.
