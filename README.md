@@ -23,7 +23,7 @@ alone.
 | `submit Quill Wart` | | hand in a list, best first, and hear the result |
 | `look`, `rules`, `help`, `quit` | | see your notebook, the rules or the commands, or leave |
 
-A name's first letter will do. On day 7, honesty gets you Wart, your third choice, but this list
+A name's first letter will do. On day 7, honesty gets you Soot, your fourth choice, but this list
 keeps Quill, your second:
 
     echo 'submit Pudding Quill' | tmp/main --seed 7
