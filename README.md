@@ -37,7 +37,11 @@ keeps Quill, your second:
   never on your list. A notebook has its owner's wishes and the rankings that she paid for, and no
   others.
 - Of the lists that a classmate tests, she picks one that she rates highest.
-- Nobody spends more than five treats. A purchase costs its price, and a refused one changes nothing.
+- Everyone begins with five treats, and nobody spends more. A purchase costs its buyer its price and
+  nobody else anything, and a refused one changes nothing.
+- You can buy whatever you can afford, except a ranking that you have, or swaying one that you lack,
+  your own, or one where there's no higher place.
+- Feeding or tempting swaps one name with the one above it, in one ranking. Asking changes none.
 - An apprentice's points go by her true wishes. A familiar that she likes better is worth more, and
   having none is worth 0.
 
@@ -46,7 +50,7 @@ keeps Quill, your second:
   test/transcripts.py checks this on the built program.
 - The animals trade up as far as any stable matching allows.
 - No list at all beats the one that hindsight names.
-- The deal, what feeding and tempting do, how classmates spend treats and rate lists, the crystal
+- The deal, the prices, how classmates spend treats and rate lists, the crystal
   ball's sums, the animals' points, tie-breaks and reading commands.
 
 That a ranking names all six of the other side is checked at run time. The crystal ball's odds are

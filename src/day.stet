@@ -1,7 +1,7 @@
 // The state of one Registration Day, up to the moment when the lists are handed in.
 import random
 import ./cast { Animal, Apprentice, class_size, player, seats }
-import ./wishes { Notebook, Wishes, move_up, place }
+import ./wishes { Notebook, Wishes, has_moved_up, move_up, place }
 
 pub const allowance = 5
 
@@ -29,6 +29,10 @@ pub type Day {
   claim every bought in @purchases { bought.sum(purchase => price(purchase)) <= allowance }
 
 pub fn Day.new(seed: Int) -> Day {
+  claim every seat in 0..class_size {
+    result.purchases[seat].is_empty() and result.treats_left(seat) == 5
+  }
+
   var rng = random.new(seed)
   Day { seed, wishes: wishes.deal(edit rng), purchases: [List(); class_size] }
 }
@@ -43,8 +47,25 @@ fn Day.knows(self, apprentice: Apprentice, subject: Subject) -> Bool {
   subject == :apprentice(apprentice) or @purchases[apprentice].has(:ask(subject))
 }
 
+// She can ask for a ranking that she lacks, and sway one that she has, unless it's her own or
+// there's no higher place.
+pub spec fn is_on_offer(notebook: Notebook, buyer: Apprentice, purchase: Purchase) -> Bool {
+  match purchase {
+    :ask(:apprentice(seat)) => notebook.apprentices[seat] is none
+    :ask(:animal(seat)) => notebook.animals[seat] is none
+    :feed(animal) => notebook.animals[animal] is some(ranking) and ranking[0] != buyer
+    :tempt(classmate, animal) => classmate != buyer
+      and notebook.apprentices[classmate] is some(ranking)
+      and ranking[0] != animal
+  }
+}
+
 // A ranking has to be known before it's swayed, or a refusal could give away who is first in it.
 pub fn Day.refusal(self, buyer: Apprentice, purchase: Purchase) -> Refusal? {
+  // Nothing else is refused, and her notebook and her treats are all that it takes to tell.
+  claim (result is none)
+    == (is_on_offer(@notebook(buyer), buyer, purchase) and price(purchase) <= @treats_left(buyer))
+
   match purchase {
     :ask(subject) => if @knows(buyer, subject) { return :known_already }
     :feed(animal) => {
@@ -67,6 +88,38 @@ pub fn Day.buy(edit self, buyer: Apprentice, purchase: Purchase) {
   claim if succeeds {
     @treats_left(buyer) == (old self).treats_left(buyer) - price(purchase)
   }
+
+  // It goes on the buyer's account, and nobody else's treats or purchases change.
+  claim if succeeds { @purchases[buyer] == old @purchases[buyer] + [purchase] }
+  claim every seat in 0..class_size {
+    if seat != buyer {
+      @purchases[seat] == (old self).purchases[seat]
+        and @treats_left(seat) == (old self).treats_left(seat)
+    }
+  }
+
+  // Feeding moves the buyer up one place for that animal. Every other animal's ranking stays.
+  claim every seat in 0..class_size {
+    (before, after) = ((old self).wishes.animals[seat], @wishes.animals[seat])
+    if succeeds and purchase is :feed(animal) and animal == seat {
+      has_moved_up(before, after, buyer)
+    } else {
+      after == before
+    }
+  }
+
+  // Tempting moves the animal up one place for that classmate. Every other apprentice's stays.
+  claim every seat in 0..class_size {
+    (before, after) = ((old self).wishes.apprentices[seat], @wishes.apprentices[seat])
+    if succeeds and purchase is :tempt(classmate, animal) and classmate == seat {
+      has_moved_up(before, after, animal)
+    } else {
+      after == before
+    }
+  }
+
+  // Nobody can raise her score by changing her own wishes to suit the animal that she can get.
+  claim @wishes.apprentices[buyer] == old @wishes.apprentices[buyer]
 
   if @refusal(buyer, purchase) is some(reason) { fail reason }
   @purchases[buyer].push(purchase)
