@@ -42,8 +42,10 @@ keeps Quill, your second:
 - You can buy whatever you can afford, except a ranking that you have, or swaying one that you lack,
   your own, or one where there's no higher place.
 - Feeding or tempting swaps one name with the one above it, in one ranking. Asking changes none.
-- An apprentice's points go by her true wishes. A familiar that she likes better is worth more, and
-  having none is worth 0.
+- An apprentice's points, and her familiar's, go by their true wishes: 10, 7, 5, 3, 2 or 1, and 0 for
+  having no partner.
+- Each apprentice is in the standings once, placed by those points, with her familiar's breaking a
+  tie. The prize goes to exactly those whom nobody beats, and there's always at least one.
 
 ## What's only tested
 - The printed lists, proposals, jiltings and scores agree with each other and keep the rules above.
@@ -51,7 +53,7 @@ keeps Quill, your second:
 - The animals trade up as far as any stable matching allows.
 - No list at all beats the one that hindsight names.
 - The deal, the prices, how classmates spend treats and rate lists, the crystal
-  ball's sums, the animals' points, tie-breaks and reading commands.
+  ball's sums and reading commands.
 
 That a ranking names all six of the other side is checked at run time. The crystal ball's odds are
 estimates, which guess at how your classmates play. NOTES.md says how the spec was read.

@@ -118,8 +118,7 @@ fn scoreboard(wishes: Wishes, matching: Matching) -> Text {
     }
   }
 
-  winners = standings.filter(standing => standing.rank == 1).map(standing => standing.apprentice)
-  lines.push("\n{prize_giving(winners)}")
+  lines.push("\n{prize_giving(scores.winners(wishes, matching))}")
   lines.join("\n")
 }
 

@@ -8,6 +8,9 @@ pub const points_by_place: [Int; class_size] = [10, 7, 5, 3, 2, 1]
 pub fn points(ranking: Ranking, partner: Seat?) -> Int {
   claim (result == 0) == (partner is none)
   claim 0 <= result <= 10
+  claim if partner is some(seat) {
+    any at in 0..class_size { ranking[at] == seat and result == [10, 7, 5, 3, 2, 1][at] }
+  }
 
   if partner is some(seat) { points_by_place[place(ranking, seat)] } else { 0 }
 }
@@ -26,6 +29,12 @@ Score is Ordered
 
 pub fn score(wishes: Wishes, matching: Matching, apprentice: Apprentice) -> Score {
   claim result.own == points(wishes.apprentices[apprentice], matching.familiars[apprentice])
+  claim result.familiar
+    == if matching.familiars[apprentice] is some(animal) {
+      points(wishes.animals[animal], apprentice)
+    } else {
+      0
+    }
 
   animal = matching.familiars[apprentice] else return Score { own: 0, familiar: 0 }
   Score {
@@ -34,16 +43,83 @@ pub fn score(wishes: Wishes, matching: Matching, apprentice: Apprentice) -> Scor
   }
 }
 
+pub spec fn beats(first: Score, second: Score) -> Bool {
+  first.own > second.own or (first.own == second.own and first.familiar > second.familiar)
+}
+
+// One more than the number of scores that beat this one.
+fn rank_among(all_scores: [Score], own: Score) -> Int {
+  claim result == 1 + all_scores.count(other => beats(other, own))
+
+  1 + all_scores.count(other => other > own)
+}
+
+proof fn some_score_is_unbeaten(all_scores: [Score]) {
+  require all_scores.size > 0
+
+  claim any best in all_scores {
+    every other in all_scores { not beats(other, best) }
+  }
+
+  if all_scores.size > 1 { some_score_is_unbeaten(all_scores[1..]) }
+}
+
 // `rank` counts from 1, and equal scores share it.
 pub data Standing { rank: Int, apprentice: Apprentice, score: Score }
 
 pub fn standings(wishes: Wishes, matching: Matching) -> List<Standing> {
+  // Each apprentice has one row, with the score that her true wishes give.
+  claim result.size == class_size
+  claim every seat in 0..class_size {
+    any row in result { row.apprentice == seat }
+  }
+
+  claim every row in result { row.score == score(wishes, matching, row.apprentice) }
+
+  // Her place is one more than the number who beat her, and the best come first.
+  claim every row in result {
+    row.rank == 1 + result.count(rival => beats(rival.score, row.score))
+  }
+
+  claim every at in 1..result.size { result[at - 1].rank <= result[at].rank }
+
   all_scores = seats.map(apprentice => score(wishes, matching, apprentice))
-  seats
-    .map(apprentice => Standing {
-      rank: 1 + all_scores.count(other => other > all_scores[apprentice]),
-      apprentice,
-      score: all_scores[apprentice],
-    })
-    .sorted_by(standing => standing.rank)
+  rows = seats.map(apprentice => Standing {
+    rank: rank_among(all_scores, all_scores[apprentice]),
+    apprentice,
+    score: all_scores[apprentice],
+  })
+
+  prove rows.map(row => row.score) == all_scores
+  prove every row in rows {
+    row.rank == 1 + rows.count(rival => beats(rival.score, row.score))
+  }
+
+  rows.sorted_by(standing => standing.rank)
+}
+
+// Those who win the prize, or share it.
+pub fn winners(wishes: Wishes, matching: Matching) -> List<Apprentice> {
+  claim every seat in 0..class_size {
+    result.has(seat) == every rival in 0..class_size {
+      not beats(score(wishes, matching, rival), score(wishes, matching, seat))
+    }
+  }
+
+  // Somebody wins, and never with fewer points than another apprentice.
+  claim not result.is_empty()
+  claim every winner in result {
+    every rival in 0..class_size {
+      points(wishes.apprentices[winner], matching.familiars[winner])
+        >= points(wishes.apprentices[rival], matching.familiars[rival])
+    }
+  }
+
+  rows = standings(wishes, matching)
+  prove every row in rows {
+    (row.rank == 1) == every rival in rows { not beats(rival.score, row.score) }
+  }
+
+  proof some_score_is_unbeaten(rows.map(row => row.score))
+  rows.filter(row => row.rank == 1).map(row => row.apprentice)
 }
