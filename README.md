@@ -33,9 +33,9 @@ keeps Quill, your second:
   - no apprentice or animal has two partners,
   - no apprentice and animal both prefer each other to their matches, by those lists, and
   - nobody has a partner whom they left off their list.
-- A classmate's list depends only on who she is, her notebook and the seed that rolls her dice, so
-  never on your list. A notebook has its owner's wishes and the rankings that she paid for, and no
-  others.
+- A classmate's list depends only on who she is, her notebook and her dice, so never on your list or
+  on a ranking that she hasn't paid for. What she buys goes by her notebook and her treats alone. A
+  notebook has its owner's wishes and the rankings that she paid for, and no others.
 - Of the lists that a classmate tests, she picks one that she rates highest.
 - Everyone begins with five treats, and nobody spends more. A purchase costs its buyer its price and
   nobody else anything, and a refused one changes nothing.
@@ -51,6 +51,7 @@ keeps Quill, your second:
 - The printed lists, proposals, jiltings and scores agree with each other and keep the rules above.
   test/transcripts.py checks this on the built program.
 - The animals trade up as far as any stable matching allows.
+- The dice don't foretell the deal. Both come from the seed, which no classmate is given.
 - No list at all beats the one that hindsight names.
 - The deal, the prices, how classmates spend treats and rate lists, the crystal
   ball's sums and reading commands.

@@ -1,4 +1,5 @@
 // How the computer's apprentices play. Each decides from her own notebook.
+import random { Rng }
 import ./cast { Animal, Apprentice, class_size, classmates, player }
 import ./day { Day, Purchase, price }
 import ./registrar { Lists }
@@ -7,6 +8,12 @@ import ./wishes { Notebook, place }
 
 // They spend their treats before the player does, so nothing that the player learns goes stale.
 pub fn spend_treats(edit day: Day) {
+  // Each buys for herself, going by nothing but her notebook and the treats that she has left.
+  claim before Day.buy(now, buyer, purchase) {
+    buyer != player
+      and next_purchase(now.notebook(buyer), buyer, now.treats_left(buyer)) == purchase
+  }
+
   for classmate in classmates {
     while next_purchase(day.notebook(classmate), classmate, day.treats_left(classmate))
         is some(purchase) {
@@ -48,8 +55,8 @@ table dread(classmate: Apprentice) -> Int {
   else => 30   // Edith
 }
 
-fn choose_list(notebook: Notebook, classmate: Apprentice, seed: Int) -> List<Animal> {
-  strategy.imagine(notebook, classmate, seed).best_list(dread(classmate))
+fn choose_list(notebook: Notebook, classmate: Apprentice, dice: Rng) -> List<Animal> {
+  strategy.imagine(notebook, classmate, dice).best_list(dread(classmate))
 }
 
 // Puts the player's list with everyone else's.
@@ -57,12 +64,13 @@ pub fn collect_lists(day: Day, players_list: [Animal]) -> Lists {
   claim result.apprentices[player] == players_list
   claim every seat in 0..class_size { result.animals[seat] == day.wishes.animals[seat] }
   claim every seat in 1..class_size {
-    result.apprentices[seat] == choose_list(day.notebook(seat), seat, day.seed)
+    result.apprentices[seat] == choose_list(day.notebook(seat), seat, day.dice[seat])
   }
 
   var lists = day.wishes.honest_lists()
   for classmate in 1..class_size {
-    lists.apprentices[classmate] = choose_list(day.notebook(classmate), classmate, day.seed)
+    lists.apprentices[classmate] =
+      choose_list(day.notebook(classmate), classmate, day.dice[classmate])
   }
 
   lists.apprentices[player] = copy players_list
@@ -79,7 +87,8 @@ pub proof fn classmates_cannot_peek(
   classmate: Apprentice,
 ) {
   require classmate != player
-  require day.seed == other_day.seed and day.notebook(classmate) == other_day.notebook(classmate)
+  require day.notebook(classmate) == other_day.notebook(classmate)
+  require identical(day.dice[classmate], other_day.dice[classmate])
 
   claim if collect_lists(day, list) returns lists {
     if collect_lists(other_day, other_list) returns other_lists {

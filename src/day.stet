@@ -1,5 +1,5 @@
 // The state of one Registration Day, up to the moment when the lists are handed in.
-import random
+import random { Rng }
 import ./cast { Animal, Apprentice, class_size, player, seats }
 import ./wishes { Notebook, Wishes, has_moved_up, move_up, place }
 
@@ -20,9 +20,11 @@ pub table price(purchase: Purchase) -> Int {
 
 pub type Refusal = known_already | own_wishes | ask_first(Subject) | first_already | too_few_treats
 
+// The seed isn't kept, since whoever has it can deal everyone's wishes again.
 pub type Day {
-  pub readonly seed: Int,
   pub readonly wishes: Wishes,
+  // What each apprentice rolls to guess at what she doesn't know.
+  pub readonly dice: [Rng; class_size],
   pub readonly purchases: [List<Purchase>; class_size],
 }
   // Nobody spends treats that they don't have.
@@ -33,8 +35,10 @@ pub fn Day.new(seed: Int) -> Day {
     result.purchases[seat].is_empty() and result.treats_left(seat) == 5
   }
 
-  var rng = random.new(seed)
-  Day { seed, wishes: wishes.deal(edit rng), purchases: [List(); class_size] }
+  // The deal takes stream 0, so nobody's dice repeat it.
+  var rng = random.new(seed), dice = [rng; class_size]
+  for seat in seats { dice[seat] = random.stream(seed, 1 + seat) }
+  Day { wishes: wishes.deal(edit rng), dice, purchases: [List(); class_size] }
 }
 
 pub fn Day.treats_left(self, apprentice: Apprentice) -> Int {
@@ -97,6 +101,8 @@ pub fn Day.buy(edit self, buyer: Apprentice, purchase: Purchase) {
         and @treats_left(seat) == (old self).treats_left(seat)
     }
   }
+
+  claim identical(@dice, old @dice)
 
   // Feeding moves the buyer up one place for that animal. Every other animal's ranking stays.
   claim every seat in 0..class_size {

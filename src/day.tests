@@ -37,3 +37,18 @@ test "a purchase that would do nothing, or give a secret away, is refused" {
   expect day.buy(player, :feed(mittens)) fails :first_already
   expect day.treats_left(player) == allowance - 1
 }
+
+// A ranking is guessed by chance once in 720 times. Dice that repeated the deal would always do it.
+test "nobody's dice foretell the deal" {
+  var guessed = 0
+  for seed in 0..200 {
+    day = Day.new(seed)
+    for dice in day.dice {
+      var rng = copy dice
+      guess = wishes.deal(edit rng)
+      guessed += seats.count(seat => guess.apprentices[seat] == day.wishes.apprentices[seat])
+    }
+  }
+
+  expect guessed < 30  // Of these 7,200 guesses, about 10 should be right.
+}

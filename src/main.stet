@@ -20,16 +20,15 @@ Options is cli.Cli { seed as "--seed N" }
 
 fn main() -> u8 {
   options = cli.read<Options>("familiars") catch e { return cli.report(e) }
-  play(Day.new(options.seed else Random.below(1_000_000))) catch e {
-    return io.report(2, "familiars: {e}")
-  }
+  play(options.seed else Random.below(1_000_000)) catch e { return io.report(2, "familiars: {e}") }
 
   0
 }
 
-fn play(take day: Day) {
+fn play(seed: Int) {
+  var day = Day.new(seed)
   classmates.spend_treats(edit day)
-  say(pages.welcome(day.seed))
+  say(pages.welcome(seed))
   say(pages.notebook_page(day.notebook(player)))
   say(pages.help)
 
@@ -67,6 +66,8 @@ fn spend(edit day: Day, purchase: Purchase) -> Text {
   pages.receipt(day.notebook(player), purchase)
 }
 
-fn players_outlook(day: Day) -> Outlook { strategy.imagine(day.notebook(player), player, day.seed) }
+fn players_outlook(day: Day) -> Outlook {
+  strategy.imagine(day.notebook(player), player, day.dice[player])
+}
 
 fn say(paragraph: Str) { Console.print("{paragraph}\n") }

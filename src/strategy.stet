@@ -10,9 +10,8 @@ const imagined_day_count = 200
 // The days that an apprentice thinks possible, as the lists that would be handed in on each.
 pub data Outlook { apprentice: Apprentice, ranking: Ranking, days: List<Lists> }
 
-// The seed only rolls her dice. They have a stream of their own, so they say nothing of the deal.
-pub fn imagine(notebook: Notebook, apprentice: Apprentice, seed: Int) -> Outlook {
-  var rng = random.stream(seed, 1 + apprentice), days = List<Lists>()
+pub fn imagine(notebook: Notebook, apprentice: Apprentice, dice: Rng) -> Outlook {
+  var rng = dice, days = List<Lists>()
   for _ in 0..imagined_day_count { days.push(imagine_day(notebook, apprentice, edit rng)) }
   ranking = notebook.apprentices[apprentice] else panic("an apprentice knows her own wishes")
   Outlook { apprentice, ranking, days }

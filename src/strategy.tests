@@ -44,7 +44,7 @@ test "lying could pay on most days, and the list stays honest on the others" {
 test "an apprentice who dreads going home alone hands in a longer list" {
   var notebook = Notebook {}
   notebook.apprentices[0] = seats
-  outlook = imagine(notebook, 0, 1)
+  outlook = imagine(notebook, 0, random.stream(1, 1))
   expect outlook.best_list(0).size < outlook.best_list(1000).size
 }
 
@@ -52,5 +52,5 @@ test "an apprentice who knows that her favorite loves her is sure of it" {
   var notebook = Notebook {}
   notebook.apprentices[0] = seats
   notebook.animals[0] = seats
-  expect imagine(notebook, 0, 1).outcomes(seats).all(familiar => familiar == 0)
+  expect imagine(notebook, 0, random.stream(1, 1)).outcomes(seats).all(familiar => familiar == 0)
 }
