@@ -36,6 +36,8 @@ keeps Quill, your second:
 - A classmate's list depends only on who she is, her notebook and her dice, so never on your list or
   on a ranking that she hasn't paid for. What she buys goes by her notebook and her treats alone. A
   notebook has its owner's wishes and the rankings that she paid for, and no others.
+- No answer to a command depends on a ranking that you haven't paid for, be it the crystal ball, a
+  receipt or a refusal. Only a purchase changes the day, and it's made with your own treats.
 - Of the lists that a classmate tests, she picks one that she rates highest.
 - Everyone begins with five treats, and nobody spends more. A purchase costs its buyer its price and
   nobody else anything, and a refused one changes nothing.
@@ -51,6 +53,7 @@ keeps Quill, your second:
 - The printed lists, proposals, jiltings and scores agree with each other and keep the rules above.
   test/transcripts.py checks this on the built program.
 - The animals trade up as far as any stable matching allows.
+- Until you hand in a list, nothing is printed but the opening, the prompts and those answers.
 - The dice don't foretell the deal. Both come from the seed, which no classmate is given.
 - No list at all beats the one that hindsight names.
 - The deal, the prices, how classmates spend treats and rate lists, the crystal

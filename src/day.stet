@@ -1,7 +1,7 @@
 // The state of one Registration Day, up to the moment when the lists are handed in.
 import random { Rng }
 import ./cast { Animal, Apprentice, class_size, player, seats }
-import ./wishes { Notebook, Wishes, has_moved_up, move_up, place }
+import ./wishes { Notebook, Wishes, move_up, moved_up, place }
 
 pub const allowance = 5
 
@@ -108,7 +108,7 @@ pub fn Day.buy(edit self, buyer: Apprentice, purchase: Purchase) {
   claim every seat in 0..class_size {
     (before, after) = ((old self).wishes.animals[seat], @wishes.animals[seat])
     if succeeds and purchase is :feed(animal) and animal == seat {
-      has_moved_up(before, after, buyer)
+      after == moved_up(before, buyer)
     } else {
       after == before
     }
@@ -118,7 +118,7 @@ pub fn Day.buy(edit self, buyer: Apprentice, purchase: Purchase) {
   claim every seat in 0..class_size {
     (before, after) = ((old self).wishes.apprentices[seat], @wishes.apprentices[seat])
     if succeeds and purchase is :tempt(classmate, animal) and classmate == seat {
-      has_moved_up(before, after, animal)
+      after == moved_up(before, animal)
     } else {
       after == before
     }
@@ -159,4 +159,73 @@ pub fn Day.notebook(self, apprentice: Apprentice) -> Notebook {
   }
 
   notebook
+}
+
+// The day as it would be after the purchase, or after its refusal.
+pub fn Day.after(self, buyer: Apprentice, purchase: Purchase) -> Day {
+  var day = self
+  day.buy(buyer, purchase) catch _ {}
+  day
+}
+
+// The two days may differ in every ranking that this apprentice hasn't paid for.
+pub spec fn look_alike(day: Day, other_day: Day, apprentice: Apprentice) -> Bool {
+  day.notebook(apprentice) == other_day.notebook(apprentice)
+    and day.treats_left(apprentice) == other_day.treats_left(apprentice)
+    and identical(day.dice[apprentice], other_day.dice[apprentice])
+}
+
+// She pays to learn a ranking in which the two days differ.
+pub spec fn buys_a_difference(
+  day: Day,
+  other_day: Day,
+  buyer: Apprentice,
+  purchase: Purchase,
+) -> Bool {
+  purchase is :ask(subject) and day.refusal(buyer, purchase) is none and match subject {
+    :apprentice(seat) => day.wishes.apprentices[seat] != other_day.wishes.apprentices[seat]
+    :animal(seat) => day.wishes.animals[seat] != other_day.wishes.animals[seat]
+  }
+}
+
+// A purchase teaches her nothing but what she paid for, and a refusal teaches her nothing.
+pub proof fn purchases_keep_secrets(
+  day: Day,
+  other_day: Day,
+  buyer: Apprentice,
+  purchase: Purchase,
+) {
+  require look_alike(day, other_day, buyer)
+    and not buys_a_difference(day, other_day, buyer, purchase)
+
+  claim day.refusal(buyer, purchase) == other_day.refusal(buyer, purchase)
+  claim look_alike(day.after(buyer, purchase), other_day.after(buyer, purchase), buyer)
+
+  prove every seat in 0..6 {
+    day.knows(buyer, :animal(seat)) == other_day.knows(buyer, :animal(seat))
+      and day.knows(buyer, :apprentice(seat)) == other_day.knows(buyer, :apprentice(seat))
+  }
+
+  prove day.refusal(buyer, purchase) == other_day.refusal(buyer, purchase)
+
+  next = day.after(buyer, purchase)
+  other_next = other_day.after(buyer, purchase)
+  prove every seat in 0..6 {
+    next.knows(buyer, :animal(seat)) == other_next.knows(buyer, :animal(seat))
+      and next.knows(buyer, :apprentice(seat)) == other_next.knows(buyer, :apprentice(seat))
+  }
+
+  prove every seat in 0..6 {
+    if next.knows(buyer, :animal(seat)) {
+      next.wishes.animals[seat] == other_next.wishes.animals[seat]
+    }
+  }
+
+  prove every seat in 0..6 {
+    if next.knows(buyer, :apprentice(seat)) {
+      next.wishes.apprentices[seat] == other_next.wishes.apprentices[seat]
+    }
+  }
+
+  prove next.notebook(buyer) == other_next.notebook(buyer)
 }

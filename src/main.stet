@@ -3,13 +3,13 @@
 // Plays one Registration Day, a line at a time. Only this module reads or prints.
 import cli
 import io
+import ./answers
 import ./cast { player }
 import ./ceremony
 import ./classmates
 import ./commands
-import ./day { Day, Purchase }
+import ./day { Day }
 import ./pages
-import ./strategy { Outlook }
 
 // Registration Day for Familiars, a matchmaking contest for apprentice witches.
 data Options {
@@ -42,32 +42,14 @@ fn play(seed: Int) {
     }
 
     command = parsed else continue
-    match command {
-      :buy(purchase) => say(spend(edit day, purchase))
-      :try_list(list) => say(pages.crystal_ball(players_outlook(day), [list]))
-      :try_shortenings => {
-        outlook = players_outlook(day)
-        say(pages.crystal_ball(outlook, strategy.shortenings(outlook.ranking)))
-      }
-      :submit(list) =>
-        return Console.print(ceremony.announce(day, classmates.collect_lists(day, list)))
-      :look => say(pages.notebook_page(day.notebook(player)))
-      :rules => say(pages.rules)
-      :help => say(pages.help)
-      :quit => break
+    if command is :submit(list) {
+      return Console.print(ceremony.announce(day, classmates.collect_lists(day, list)))
     }
+
+    say(answers.answer(edit day, command) else break)
   }
 
   Console.print("You slip away without handing in a list.")
-}
-
-fn spend(edit day: Day, purchase: Purchase) -> Text {
-  day.buy(player, purchase) catch refusal { return pages.explain(refusal) }
-  pages.receipt(day.notebook(player), purchase)
-}
-
-fn players_outlook(day: Day) -> Outlook {
-  strategy.imagine(day.notebook(player), player, day.dice[player])
 }
 
 fn say(paragraph: Str) { Console.print("{paragraph}\n") }

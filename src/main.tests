@@ -46,6 +46,29 @@ test "the crystal ball is free, and changes nothing" with scenarios {
   })
 }
 
+// The proof that secrets are kept is about `answer`, so main mustn't add to what that says.
+test "before a list is in, only the opening, the prompts and the answers are printed"
+    with scenarios {
+  with_game(() => {
+    lines = [
+      "try", "ask p", "feed p", "ask a", "tempt a s", "feed w", "try p q", "look", "rules", "?",
+    ]
+    var day = Day.new(7)
+    classmates.spend_treats(edit day)
+    var expected =
+      "{pages.welcome(7)}\n\n{pages.notebook_page(day.notebook(player))}\n\n{pages.help}\n\n"
+    for line in lines {
+      expected.add("{pages.prompt(day.treats_left(player))}\n")
+      command = commands.parse(line) else panic("no line is blank")
+      said = answers.answer(edit day, command) else panic("no line ends the day")
+      expected.add("{said}\n\n")
+    }
+
+    expected.add("You have 0 treats. What now?\nYou slip away without handing in a list.\n")
+    expect transcript(lines.join("\n")) == expected
+  })
+}
+
 test "a mistake is explained, and the day goes on" with scenarios {
   with_game(() => {
     printed = transcript("dance\n\nsubmit soot soot\nsubmit soot")

@@ -21,21 +21,18 @@ pub fn place(ranking: Ranking, seat: Seat) -> Seat {
   ranking.find(seat) else panic("a ranking has everyone on it")
 }
 
-// `seat` has changed places with the one just above it, and nobody else has moved.
-pub spec fn has_moved_up(before: Ranking, after: Ranking, seat: Seat) -> Bool {
-  any at in 1..class_size {
-    before[at] == seat
-      and after[at - 1] == seat
-      and after[at] == before[at - 1]
-      and every other in 0..class_size {
-        other == at or other == at - 1 or after[other] == before[other]
-      }
+// `seat` changes places with the one just above it, and nobody else moves.
+pub spec fn moved_up(ranking: [Seat], seat: Seat) -> [Seat] {
+  if ranking.find(seat) is some(at) and at > 0 {
+    ranking.with_item_at(at - 1, seat).with_item_at(at, ranking[at - 1])
+  } else {
+    ranking
   }
 }
 
 pub fn move_up(edit ranking: Ranking, seat: Seat) {
   require place(ranking, seat) > 0
-  claim has_moved_up(old ranking, ranking, seat)
+  claim ranking == moved_up(old ranking, seat)
 
   at = place(ranking, seat)
 

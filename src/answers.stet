@@ -1,0 +1,60 @@
+// What the player is told for each command, up to the one that ends the day.
+import ./cast { player }
+import ./commands { Command }
+import ./day { Day, Purchase, buys_a_difference, look_alike, purchases_keep_secrets }
+import ./pages
+import ./strategy { Outlook }
+
+// This is none if the command ends the day.
+pub fn answer(edit day: Day, command: Command) -> Text? {
+  claim (result is none) == (command is :submit(_) | :quit)
+
+  // Only a purchase changes anything, and it's made once, with the player's own treats.
+  claim if command is not :buy(_) { identical(day, old day) }
+  claim if command is :buy(purchase) { identical(day, (old day).after(player, purchase)) }
+
+  match command {
+    :buy(purchase) => spend(edit day, purchase)
+    :try_list(list) => pages.crystal_ball(players_outlook(day), [list])
+    :try_shortenings => {
+      outlook = players_outlook(day)
+      pages.crystal_ball(outlook, strategy.shortenings(outlook.ranking))
+    }
+    :look => pages.notebook_page(day.notebook(player))
+    :rules => pages.rules
+    :help => pages.help
+    :submit(_) | :quit => none
+  }
+}
+
+fn spend(edit day: Day, purchase: Purchase) -> Text {
+  day.buy(player, purchase) catch refusal { return pages.explain(refusal) }
+  pages.receipt(day.notebook(player), purchase)
+}
+
+fn players_outlook(day: Day) -> Outlook {
+  strategy.imagine(day.notebook(player), player, day.dice[player])
+}
+
+// No answer gives away a ranking that wasn't paid for, whether by the crystal ball, a receipt or a
+// refusal. The days still look alike afterward, so that holds for any run of commands too.
+pub fn answers_keep_secrets(
+  edit day: Day,
+  edit other_day: Day,
+  command: Command,
+) -> ProofOnly<Bool> {
+  proved require look_alike(day, other_day, player)
+  proved require if command is :buy(purchase) {
+    not buys_a_difference(day, other_day, player, purchase)
+  }
+
+  claim result
+
+  if command is :buy(purchase) {
+    proof purchases_keep_secrets(day, other_day, player, purchase)
+  }
+
+  said = answer(edit day, command)
+  other_said = answer(edit other_day, command)
+  proof_only(said == other_said and look_alike(day, other_day, player))
+}

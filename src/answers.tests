@@ -1,0 +1,22 @@
+import ./wishes { Notebook }
+
+test "the crystal ball goes by the rankings that were paid for, and no others" {
+  var day = Day.new(7), notebook = Notebook {}
+  notebook.apprentices[player] = [4, 2, 5, 1, 3, 0]
+  blind = strategy.imagine(notebook, player, day.dice[player])
+  expect answer(edit day, :try_list([4, 2])) == pages.crystal_ball(blind, [[4, 2]])
+
+  day.buy(player, :ask(:animal(4)))
+  notebook.animals[4] = [5, 2, 1, 3, 4, 0]
+  informed = strategy.imagine(notebook, player, day.dice[player])
+  lists: List<List<cast.Animal>> = [
+    [4, 2, 5, 1, 3, 0],
+    [4, 2, 5, 1, 3],
+    [4, 2, 5, 1],
+    [4, 2, 5],
+    [4, 2],
+    [4],
+  ]
+  expect answer(edit day, :try_shortenings) == pages.crystal_ball(informed, lists)
+  expect pages.crystal_ball(informed, lists) != pages.crystal_ball(blind, lists)
+}
