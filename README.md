@@ -38,7 +38,9 @@ keeps Quill, your second:
   notebook has its owner's wishes and the rankings that she paid for, and no others.
 - No answer to a command depends on a ranking that you haven't paid for, be it the crystal ball, a
   receipt or a refusal. Only a purchase changes the day, and it's made with your own treats.
-- Of the lists that a classmate tests, she picks one that she rates highest.
+- A classmate imagines 200 days, each of which agrees with her notebook. She rates her list on them
+  at least as high as her honest one, each way of moving one animal in it, and each of those cut
+  short. How she rates a list is only tested.
 - Everyone begins with five treats, and nobody spends more. A purchase costs its buyer its price and
   nobody else anything, and a refused one changes nothing.
 - You can buy whatever you can afford, except a ranking that you have, or swaying one that you lack,

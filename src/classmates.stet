@@ -56,6 +56,15 @@ table dread(classmate: Apprentice) -> Int {
 }
 
 fn choose_list(notebook: Notebook, classmate: Apprentice, dice: Rng) -> List<Animal> {
+  // No shortened or reordered list would do better on the days that she thinks possible.
+  claim if strategy.imagine(notebook, classmate, dice) returns outlook {
+    every list: List<Animal> {
+      if strategy.is_variation(outlook.ranking, list) {
+        outlook.worth(list, dread(classmate)) <= outlook.worth(result, dread(classmate))
+      }
+    }
+  }
+
   strategy.imagine(notebook, classmate, dice).best_list(dread(classmate))
 }
 

@@ -12,6 +12,9 @@ test "classmates spend all their treats on what's allowed, and none of the playe
   spend_treats(edit day)
   expect classmates.all(classmate => day.treats_left(classmate) == 0)
   expect day.treats_left(player) == 5
+  expect day.purchases.all(
+    bought => bought.all(purchase => purchase is :ask(:animal(_)) | :feed(_))
+  )
 }
 
 test "a classmate asks her two favorites, and feeds the likelier one until she's first" {
@@ -26,4 +29,25 @@ test "a classmate asks her two favorites, and feeds the likelier one until she's
   expect next_purchase(notebook, 1, 2) == :feed(3)
   expect next_purchase(notebook, 1, 1) == :ask(:animal(0))
   expect next_purchase(notebook, 1, 0) is none
+}
+
+test "classmates do shorten and reorder their lists, Briar most boldly and Agnes least" {
+  set_time_limit(120s)
+  var shortened = 0, reordered = 0, names_listed = [0; class_size]
+  for seed in 0..6 {
+    var day = Day.new(seed)
+    spend_treats(edit day)
+    lists = collect_lists(day, [0])
+    for classmate in classmates {
+      (list, ranking) = (lists.apprentices[classmate], day.wishes.apprentices[classmate])
+      expect list.size > 0 and Set.of(list).size == list.size
+      if list.size < class_size { shortened += 1 }
+      if ranking.filter(animal => list.has(animal)) != list { reordered += 1 }
+      names_listed[classmate] += list.size
+    }
+  }
+
+  expect shortened > 0 and reordered > 0
+  expect classmates.max_by(seat => names_listed[seat]) == 1
+  expect classmates.min_by(seat => names_listed[seat]) == 2
 }

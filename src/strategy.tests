@@ -54,3 +54,14 @@ test "an apprentice who knows that her favorite loves her is sure of it" {
   notebook.animals[0] = seats
   expect imagine(notebook, 0, random.stream(1, 1)).outcomes(seats).all(familiar => familiar == 0)
 }
+
+test "a list is worth its points on each day, less the dread for each day alone" {
+  // Mittens would have Cora on two days of the four, and Soot on three.
+  soot = Lists { apprentices: [[], [], [], [], [], []], animals: [[], [3], [], [], [], []] }
+  both = Lists { ..soot, animals: [[3], [3], [], [], [], []] }
+  neither = Lists { ..soot, animals: [[], [], [], [], [], []] }
+  outlook = Outlook { apprentice: 3, ranking: seats, days: [both, both, soot, neither] }
+  expect outlook.worth([0, 1], 0) == 10 + 10 + 7
+  expect outlook.worth([1, 0], 4) == 7 + 7 + 7 - 4
+  expect outlook.worth([0], 4) == 10 + 10 - 4 - 4
+}

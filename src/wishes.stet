@@ -44,13 +44,21 @@ pub fn deal(edit rng: Rng) -> Wishes { Notebook {}.imagine(edit rng) }
 
 // Keeps the rankings that are known, and deals the others.
 pub fn Notebook.imagine(self, edit rng: Rng) -> Wishes {
+  claim every seat in 0..class_size {
+    if @apprentices[seat] is some(known) { result.apprentices[seat] == known }
+  }
+
+  claim every seat in 0..class_size {
+    if @animals[seat] is some(known) { result.animals[seat] == known }
+  }
+
   var wishes = Wishes { apprentices: [seats; class_size], animals: [seats; class_size] }
-  for seat in seats {
+  for seat in 0..class_size {
     // allow(slow-guard): a ranking has only six names
     wishes.apprentices[seat] = @apprentices[seat] else rng.sample(seats, class_size)
   }
 
-  for seat in seats {
+  for seat in 0..class_size {
     wishes.animals[seat] = @animals[seat] else deal_animal(seat, wishes.apprentices, edit rng)
   }
 
