@@ -33,6 +33,8 @@ keeps Quill, your second:
   - no apprentice or animal has two partners,
   - no apprentice and animal both prefer each other to their matches, by those lists, and
   - nobody has a partner whom they left off their list.
+- The registrar's record of proposals and jiltings adds up to the final matches. In it each apprentice
+  goes down her list and skips nobody, and an animal jilts its owner before it takes another.
 - A classmate's list depends only on who she is, her notebook and her dice, so never on your list or
   on a ranking that she hasn't paid for. What she buys goes by her notebook and her treats alone. A
   notebook has its owner's wishes and the rankings that she paid for, and no others.

@@ -50,6 +50,57 @@ pub spec fn is_willing(lists: Lists, matching: Matching) -> Bool {
   }
 }
 
+// What someone who has heard nothing but the events can work out: who is with whom, and how many
+// proposals each apprentice has made.
+pub data Tally { matching: Matching = Matching {}, asked: [Size; class_size] = [0; class_size] }
+
+// This is none if any event couldn't have followed the ones before it.
+pub spec fn tally_of(lists: Lists, events: [Event]) -> Tally? {
+  event = events.last() else return Tally {}
+  after_event(lists, try tally_of(lists, events[..events.size - 1]), event)
+}
+
+// Only an apprentice with no familiar proposes, and always to the next animal on her list. An
+// animal jilts nobody but its owner, and has to jilt her before it takes another.
+pub spec fn after_event(lists: Lists, before: Tally, event: Event) -> Tally? {
+  var after = before
+  if event is :refused(suitor, animal) | :accepted(suitor, animal, _) {
+    if before.matching.familiars[suitor] is not none { return none }
+    if lists.apprentices[suitor].get(before.asked[suitor]) != animal { return none }
+    after.asked[suitor] += 1
+  }
+
+  match event {
+    :refused(_, _) => {}
+    :accepted(suitor, animal, jilted) => {
+      if before.matching.owners[animal] != jilted { return none }
+      if jilted is some(owner) { after.matching.familiars[owner] = none }
+      after.matching.familiars[suitor] = animal
+      after.matching.owners[animal] = suitor
+    }
+    :gave_up(suitor) => {
+      if before.matching.familiars[suitor] is not none { return none }
+      if before.asked[suitor] != lists.apprentices[suitor].size { return none }
+    }
+    :walked_out(animal, jilted) => {
+      if before.matching.owners[animal] != jilted { return none }
+      after.matching.familiars[jilted] = none
+      after.matching.owners[animal] = none
+    }
+  }
+
+  after
+}
+
+// The events lead to just this matching, and whoever is left alone has asked her whole list.
+pub spec fn adds_up(lists: Lists, events: [Event], matching: Matching) -> Bool {
+  tally_of(lists, events) is some(tally)
+    and tally.matching == matching
+    and every seat in 0..class_size {
+      matching.familiars[seat] is not none or tally.asked[seat] == lists.apprentices[seat].size
+    }
+}
+
 // First each apprentice proposes until all are settled. Then the animals trade up as far as they
 // can, which ends in the stable matching that they like best. Without that second part, no
 // apprentice could ever gain by a dishonest list.
@@ -57,11 +108,12 @@ pub fn register(lists: Lists) -> Register {
   claim is_mutual(result.matching)
   claim is_stable(lists, result.matching)
   claim is_willing(lists, result.matching)
+  claim adds_up(lists, result.events, result.matching)
   claim terminates
 
   var hall = Hall.new(lists), events = List<Event>()
   for apprentice in 0..class_size {
-    invariant hall.is_sound(lists)
+    invariant hall.is_sound(lists) and hall.is_told_by(lists, events)
     invariant every seat in 0..class_size { hall.is_calm(lists, seat) }
     invariant every seat in 0..apprentice { hall.is_done(lists, seat) }
     invariant every seat in apprentice..class_size { hall.matching.familiars[seat] is none }
@@ -71,9 +123,10 @@ pub fn register(lists: Lists) -> Register {
 
   // An animal that can't trade up now never can, whatever the others do, so one pass is enough.
   for animal in 0..class_size {
-    invariant hall.is_settled(lists)
+    invariant hall.is_settled(lists) and hall.is_told_by(lists, events)
 
     while hall.after_trading_up(lists, animal, edit events) is some(traded) {
+      invariant hall.is_settled(lists) and hall.is_told_by(lists, events)
       decreases hall.standards[animal]
 
       hall = traded
@@ -105,7 +158,9 @@ fn place(list: [Seat], seat: Seat) -> Size { list.find(seat) else list.size }
 // animal with no owner accepts, or a suitor's list runs out.
 fn Hall.court(edit self, lists: Lists, first: Apprentice, edit events: List<Event>) {
   proved require @is_sound(lists) and @matching.familiars[first] is none
+  proved require @is_told_by(lists, events)
   claim @is_sound(lists)
+  claim @is_told_by(lists, events) and (old events).is_prefix_of(events)
   claim every seat in 0..class_size {
     if seat == first or (old self).is_done(lists, seat) { @is_done(lists, seat) }
   }
@@ -126,6 +181,7 @@ fn Hall.court(edit self, lists: Lists, first: Apprentice, edit events: List<Even
   var suitor = first
   while lists.apprentices[suitor].get(@asked[suitor]) is some(animal) {
     invariant @is_sound(lists) and @matching.familiars[suitor] is none
+    invariant @is_told_by(lists, events) and (old events).is_prefix_of(events)
 
     invariant every seat in 0..class_size {
       if (old self).is_calm(lists, seat) { @is_calm(lists, seat) }
@@ -154,7 +210,8 @@ fn Hall.court(edit self, lists: Lists, first: Apprentice, edit events: List<Even
 // The animal leaves its owner and holds out for a better one, while she proposes on down her list.
 // If no better one would come, it stays, so this returns none and records nothing.
 fn Hall.after_trading_up(self, lists: Lists, animal: Animal, edit events: List<Event>) -> Hall? {
-  proved require @is_settled(lists)
+  proved require @is_settled(lists) and @is_told_by(lists, events)
+  claim if result is some(traded) { traded.is_told_by(lists, events) } else { events == old events }
   claim if result is some(traded) {
     traded.is_settled(lists) and traded.standards[animal] < @standards[animal]
   }
@@ -163,11 +220,14 @@ fn Hall.after_trading_up(self, lists: Lists, animal: Animal, edit events: List<E
 
   var trial = self
   jilted = try trial.matching.part(animal)
-  var trial_events: List<Event> = [:walked_out(animal, jilted)]
-  trial.court(lists, jilted, edit trial_events)
-  if trial.matching.owners[animal] is none { return none }
+  told = events.size
+  events.push(:walked_out(animal, jilted))
+  trial.court(lists, jilted, edit events)
+  if trial.matching.owners[animal] is none {
+    events.truncate(told)
+    return none
+  }
 
-  events.append(trial_events)
   trial
 }
 
@@ -221,4 +281,8 @@ spec fn Hall.has_only_gained(self, before: Hall, animal: Animal) -> Bool {
 spec fn Hall.is_settled(self, lists: Lists) -> Bool {
   @is_sound(lists)
     and every seat in 0..class_size { @is_done(lists, seat) and @is_calm(lists, seat) }
+}
+
+spec fn Hall.is_told_by(self, lists: Lists, events: [Event]) -> Bool {
+  tally_of(lists, events) == Tally { matching: @matching, asked: @asked }
 }
