@@ -31,8 +31,10 @@ keeps Quill, your second:
 ## What's proved
 - Whatever lists are handed in, the matching comes to an end, and in it:
   - no apprentice or animal has two partners,
-  - no apprentice and animal both prefer each other to their matches, by those lists, and
-  - nobody has a partner whom they left off their list.
+  - no apprentice and animal both prefer each other to their matches, by those lists,
+  - nobody has a partner whom they left off their list, and
+  - the animals have traded up as far as they can: no matching that keeps those three rules gives
+    any animal an owner that it likes better.
 - The registrar's record of proposals and jiltings adds up to the final matches. In it each apprentice
   goes down her list and skips nobody, and an animal jilts its owner before it takes another.
 - A classmate's list depends only on who she is, her notebook and her dice, so never on your list or
@@ -56,7 +58,6 @@ keeps Quill, your second:
 ## What's only tested
 - The printed lists, proposals, jiltings and scores agree with each other and keep the rules above.
   test/transcripts.py checks this on the built program.
-- The animals trade up as far as any stable matching allows.
 - Until you hand in a list, nothing is printed but the opening, the prompts and those answers.
 - The dice don't foretell the deal. Both come from the seed, which no classmate is given.
 - No list at all beats the one that hindsight names.

@@ -1,5 +1,7 @@
 // Matches apprentices with animals, by nothing but the lists that were handed in.
-import ./cast { Animal, Apprentice, Seat, class_size }
+part trading_proof
+
+import ./cast { Animal, Apprentice, Seat, class_size, seats }
 
 // Everyone's list, best first. Whoever is left off a list is worse than having no partner.
 pub data Lists { apprentices: [List<Animal>; class_size], animals: [List<Apprentice>; class_size] }
@@ -46,6 +48,24 @@ pub spec fn is_willing(lists: Lists, matching: Matching) -> Bool {
   every apprentice in 0..class_size {
     if matching.familiars[apprentice] is some(animal) {
       lists.apprentices[apprentice].has(animal) and lists.animals[animal].has(apprentice)
+    }
+  }
+}
+
+// It keeps all three of the rules above, so the registrar could have chosen it.
+pub spec fn is_allowed(lists: Lists, matching: Matching) -> Bool {
+  is_mutual(matching) and is_stable(lists, matching) and is_willing(lists, matching)
+}
+
+// No allowed matching gives any animal an owner that it likes better.
+pub spec fn is_best_for_animals(lists: Lists, matching: Matching) -> Bool {
+  every other: Matching {
+    if is_allowed(lists, other) {
+      every animal in 0..class_size {
+        if other.owners[animal] is some(owner) {
+          not prefers(lists.animals[animal], owner, matching.owners[animal])
+        }
+      }
     }
   }
 }
@@ -108,6 +128,7 @@ pub fn register(lists: Lists) -> Register {
   claim is_mutual(result.matching)
   claim is_stable(lists, result.matching)
   claim is_willing(lists, result.matching)
+  claim is_best_for_animals(lists, result.matching)
   claim adds_up(lists, result.events, result.matching)
   claim terminates
 
@@ -124,15 +145,18 @@ pub fn register(lists: Lists) -> Register {
   // An animal that can't trade up now never can, whatever the others do, so one pass is enough.
   for animal in 0..class_size {
     invariant hall.is_settled(lists) and hall.is_told_by(lists, events)
+    invariant every seat in 0..animal { hall.has_its_best(lists, seat) }
 
     while hall.after_trading_up(lists, animal, edit events) is some(traded) {
       invariant hall.is_settled(lists) and hall.is_told_by(lists, events)
+      invariant every seat in 0..animal { hall.has_its_best(lists, seat) }
       decreases hall.standards[animal]
 
       hall = traded
     }
   }
 
+  proof best_for_each_is_best_for_all(hall, lists)
   Register { matching: hall.matching, events }
 }
 
@@ -176,6 +200,14 @@ fn Hall.court(edit self, lists: Lists, first: Apprentice, edit events: List<Even
   }
 
   claim every seat in 0..class_size { @has_only_gained(old self, seat) }
+
+  // An animal that has walked out gets a better owner, if any allowed matching would give it one.
+  claim every goal: Matching {
+    every waiting: Animal {
+      if (old self).leads_to(lists, first, waiting, goal) { @matching.owners[waiting] is not none }
+    }
+  }
+
   claim terminates
 
   var suitor = first
@@ -187,8 +219,17 @@ fn Hall.court(edit self, lists: Lists, first: Apprentice, edit events: List<Even
       if (old self).is_calm(lists, seat) { @is_calm(lists, seat) }
     }
 
+    invariant every goal: Matching {
+      every waiting: Animal {
+        if (old self).leads_to(lists, first, waiting, goal) {
+          @leads_to(lists, suitor, waiting, goal)
+        }
+      }
+    }
+
     decreases (@standards.sum(), lists.apprentices[suitor].size - @asked[suitor])
 
+    proof suitors_stay_on_course(self, lists, suitor, animal)
     @asked[suitor] += 1
     suitor_place = place(lists.animals[animal], suitor)
     if suitor_place >= @standards[animal] {
@@ -204,6 +245,7 @@ fn Hall.court(edit self, lists: Lists, first: Apprentice, edit events: List<Even
     suitor = jilted else return
   }
 
+  proof the_sought_never_give_up(self, lists, suitor)
   events.push(:gave_up(suitor))
 }
 
@@ -213,11 +255,16 @@ fn Hall.after_trading_up(self, lists: Lists, animal: Animal, edit events: List<E
   proved require @is_settled(lists) and @is_told_by(lists, events)
   claim if result is some(traded) { traded.is_told_by(lists, events) } else { events == old events }
   claim if result is some(traded) {
-    traded.is_settled(lists) and traded.standards[animal] < @standards[animal]
+    traded.is_settled(lists)
+      and traded.standards[animal] < @standards[animal]
+      and every seat in 0..class_size { traded.standards[seat] <= @standards[seat] }
   }
+
+  claim if result is none { @has_its_best(lists, animal) }
 
   claim terminates
 
+  proof gainers_have_sought_owners(self, lists)
   var trial = self
   jilted = try trial.matching.part(animal)
   told = events.size

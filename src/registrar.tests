@@ -1,5 +1,4 @@
 import random
-import ./cast { seats }
 
 // Follows the events from an empty hall. Each apprentice has to go down her own list without
 // skipping anyone, and each animal may only jilt the owner that it has.
