@@ -37,6 +37,8 @@ keeps Quill, your second:
     any animal an owner that it likes better.
 - The registrar's record of proposals and jiltings adds up to the final matches. In it each apprentice
   goes down her list and skips nobody, and an animal jilts its owner before it takes another.
+- The registrar is handed the list that was read from your last line, and the ones that your
+  classmates chose. Its own record goes to be printed, and its own matches to be scored.
 - A classmate's list depends only on who she is, her notebook and her dice, so never on your list or
   on a ranking that she hasn't paid for. What she buys goes by her notebook and her treats alone. A
   notebook has its owner's wishes and the rankings that she paid for, and no others.

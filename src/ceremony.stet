@@ -10,6 +10,18 @@ import ./words {
 }
 
 pub fn announce(day: Day, lists: Lists) -> Text {
+  // The registrar's whole record is read out, and its matches are scored by the day's true wishes.
+  claim before proceedings(told) { told == registrar.register(lists).events }
+  claim before scores.standings(truth, matches) {
+    truth == day.wishes and matches == registrar.register(lists).matching
+  }
+
+  claim before scores.winners(truth, matches) {
+    truth == day.wishes and matches == registrar.register(lists).matching
+  }
+
+  claim proceedings called and scores.standings called and scores.winners called
+
   Register { matching, events } = registrar.register(lists)
   sections = [
     spending(day),

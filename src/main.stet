@@ -26,6 +26,17 @@ fn main() -> u8 {
 }
 
 fn play(seed: Int) {
+  // The registrar gets the list that the player typed, and the ones that the others chose.
+  claim before ceremony.announce(today, lists) {
+    last commands.parse returned some(:submit(typed))
+      and lists == classmates.collect_lists(today, typed)
+  }
+
+  // The classmates have had their one turn before the player is shown anything of the day.
+  claim classmates.spend_treats.calls.size <= 1
+  claim before pages.notebook_page(_) { classmates.spend_treats returned _ }
+  claim never uses Day.buy except [classmates.spend_treats, answers.answer]
+
   var day = Day.new(seed)
   classmates.spend_treats(edit day)
   say(pages.welcome(seed))
