@@ -58,8 +58,8 @@ keeps Quill, your second:
   tie. The prize goes to exactly those whom nobody beats, and there's always at least one.
 
 ## What's only tested
-- The printed lists, proposals, jiltings and scores agree with each other and keep the rules above.
-  test/transcripts.py checks this on the built program.
+- The printed notebook, lists, proposals, jiltings, scores, places and prize agree with each other and
+  keep the rules above. test/transcripts.py checks this on the built program.
 - Until you hand in a list, nothing is printed but the opening, the prompts and those answers.
 - The dice don't foretell the deal. Both come from the seed, which no classmate is given.
 - No list at all beats the one that hindsight names.

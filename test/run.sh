@@ -22,3 +22,9 @@ expect_text 'The Silver Broom goes to'
 # A line of ten million bytes, and one that isn't UTF-8, are only mistakes.
 { head -c 10000000 /dev/zero | tr '\0' x; printf '\n\377\nsubmit soot\n'; } | "$PROGRAM" > out
 expect_text 'The Silver Broom goes to'
+
+# Input that can't be read, such as a folder, ends the day with 2 and no matching.
+status=0
+"$PROGRAM" --seed 7 < . > out 2>&1 || status=$?
+[ "$status" = 2 ] || { echo "expected exit code 2, but got $status"; exit 1; }
+expect_text 'familiars: "standard input"'

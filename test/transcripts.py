@@ -1,5 +1,6 @@
 #!/usr/bin/env python3
 """Plays many days with the built program, and checks the rules against what it prints."""
+import itertools
 import os
 import random
 import re
@@ -8,6 +9,8 @@ import subprocess
 APPRENTICES = ["You", "Agnes", "Briar", "Cora", "Dulcie", "Edith"]
 ANIMALS = ["Mittens", "Soot", "Quill", "Vesper", "Pudding", "Wart"]
 POINTS = [10, 7, 5, 3, 2, 1]
+ORDINALS = ["1st", "2nd", "3rd", "4th", "5th", "6th"]
+EVERY_LIST = [names for size in range(1, 7) for names in itertools.permutations(ANIMALS, size)]
 
 
 def play(seed, commands):
@@ -47,7 +50,51 @@ def follow_proposals(printed, lists):
             suitor, animal = names[:2]
             assert suitor not in partners and animal not in partners, line
             partners[suitor], partners[animal] = animal, suitor
+    assert all(name in partners or not unasked[name] for name in APPRENTICES)
     return partners
+
+
+def familiars_if_animals_propose(lists):
+    """Returns the stable matching that the animals like best, by the textbook's method."""
+    familiars, unasked = {}, {name: iter(lists[name]) for name in ANIMALS}
+    free = list(ANIMALS)
+    while free:
+        animal = free.pop()
+        for apprentice in unasked[animal]:
+            wanted, held = lists[apprentice], familiars.get(apprentice)
+            if animal in wanted and (not held or wanted.index(animal) < wanted.index(held)):
+                familiars[apprentice] = animal
+                free += [held] if held else []
+                break
+    return familiars
+
+
+def check_notebook(printed, truth):
+    """The last notebook shows the true wishes that were paid for, and hides the others."""
+    spending, _ = section(printed, "THE TREATS", "THE LISTS")[0]
+    last_look = printed[printed.rindex("YOUR NOTEBOOK"):]
+    shown = {names[0]: names[1:] for names, _ in section(last_look, "best first)", "What now?")}
+    assert shown == {name: truth[name] if name in spending else [] for name in truth}
+
+
+def check_hindsight(printed, lists, ranking):
+    def outcome(names):
+        familiar = familiars_if_animals_propose({**lists, "You": names}).get("You")
+        return (POINTS[ranking.index(familiar)], familiar) if familiar else (0, "nobody")
+
+    def prize(names):
+        points, familiar = outcome(names)
+        return f"{familiar} ({points} point{'' if points == 1 else 's'})"
+
+    said = printed.split("IN HINDSIGHT\n")[1].splitlines()
+    if lists["You"] != ranking:
+        assert said.pop(0) == f"  Honesty would have brought you {prize(ranking)}."
+    best = max(EVERY_LIST, key=outcome)
+    if outcome(best) == outcome(lists["You"]):
+        assert said == ["  No list would have earned you more than yours did."]
+    else:
+        assert said[0] == f"  The best you could have had was {prize(best)}, with this list:"
+        assert outcome(re.findall(r"\w+", said[1])) == outcome(best)
 
 
 def check_day(printed):
@@ -61,13 +108,28 @@ def check_day(printed):
     def points(name):
         return POINTS[truth[name].index(partners[name])] if name in partners else 0
 
+    def score(apprentice):
+        return points(apprentice), points(partners.get(apprentice))
+
+    def rank(apprentice):
+        return 1 + sum(score(rival) > score(apprentice) for rival in APPRENTICES)
+
     assert not any(prefers(a, b) and prefers(b, a) for a in APPRENTICES for b in ANIMALS)
+    assert familiars_if_animals_propose(lists) == {a: partners[a] for a in APPRENTICES if a in partners}
     rows = [row for row in section(printed, "THE SCORES", "The Silver") if re.match(r" +\d\.", row[1])]
     assert sorted(names[0] for names, _ in rows) == sorted(APPRENTICES)
     for (apprentice, *familiar), line in rows:
         assert familiar == ([partners[apprentice]] if apprentice in partners else []), line
         familiars_points = str(points(familiar[0])) if familiar else "-"
         assert line.split()[-2:] == [str(points(apprentice)), familiars_points], line
+        wish = ORDINALS[truth[apprentice].index(familiar[0])] if familiar else "-"
+        assert line.split()[0] == f"{rank(apprentice)}." and line.split()[-3] == wish, line
+    assert [rank(names[0]) for names, _ in rows] == sorted(map(rank, APPRENTICES))
+    assert re.findall(r"(\w+) the \w+ stays in", printed) == [a for a in ANIMALS if a not in partners]
+    winners = re.search(r"The Silver Broom goes to (.*)[.!]", printed)[1].replace("you", "You")
+    assert re.split(", | and ", winners) == [name for name in APPRENTICES if rank(name) == 1]
+    check_notebook(printed, truth)
+    check_hindsight(printed, lists, truth["You"])
     return lists
 
 
@@ -79,7 +141,7 @@ for seed in [*range(40), -2**63, 2**63 - 1]:
     classmates_lists = []
     for _ in range(2):
         submitted = dice.sample(ANIMALS, dice.randint(1, 6))
-        lists = check_day(play(seed, treats + ["submit " + " ".join(submitted)]))
+        lists = check_day(play(seed, treats + ["look", "submit " + " ".join(submitted)]))
         assert lists["You"] == submitted
         classmates_lists.append([lists[name] for name in APPRENTICES[1:]])
     assert classmates_lists[0] == classmates_lists[1]
