@@ -156,6 +156,8 @@ pub fn register(lists: Lists) -> Register {
     }
   }
 
+  // As a lemma this proves at once. Without it, the claim takes the prover's longest search.
+  proof settled_halls_are_stable(hall, lists)
   proof best_for_each_is_best_for_all(hall, lists)
   Register { matching: hall.matching, events }
 }
@@ -332,4 +334,28 @@ spec fn Hall.is_settled(self, lists: Lists) -> Bool {
 
 spec fn Hall.is_told_by(self, lists: Lists, events: [Event]) -> Bool {
   tally_of(lists, events) == Tally { matching: @matching, asked: @asked }
+}
+
+proof fn settled_halls_are_stable(hall: Hall, lists: Lists) {
+  require hall.is_settled(lists)
+
+  claim is_stable(lists, hall.matching)
+
+  // An animal that she likes better has been asked already, and wouldn't have her now.
+  prove every apprentice in 0..class_size {
+    every animal in 0..class_size {
+      if prefers(lists.apprentices[apprentice], animal, hall.matching.familiars[apprentice]) {
+        not hall.would_accept(lists, animal, apprentice)
+      }
+    }
+  }
+
+  // But one that likes her better than its owner would.
+  prove every apprentice in 0..class_size {
+    every animal in 0..class_size {
+      if prefers(lists.animals[animal], apprentice, hall.matching.owners[animal]) {
+        hall.would_accept(lists, animal, apprentice)
+      }
+    }
+  }
 }
