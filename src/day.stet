@@ -201,27 +201,28 @@ pub proof fn purchases_keep_secrets(
   claim day.refusal(buyer, purchase) == other_day.refusal(buyer, purchase)
   claim look_alike(day.after(buyer, purchase), other_day.after(buyer, purchase), buyer)
 
-  prove every seat in 0..6 {
+  prove every seat in 0..class_size {
     day.knows(buyer, :animal(seat)) == other_day.knows(buyer, :animal(seat))
       and day.knows(buyer, :apprentice(seat)) == other_day.knows(buyer, :apprentice(seat))
   }
 
+  // She knows the same rankings on both days, so both refuse alike, and they go on agreeing.
   prove day.refusal(buyer, purchase) == other_day.refusal(buyer, purchase)
 
   next = day.after(buyer, purchase)
   other_next = other_day.after(buyer, purchase)
-  prove every seat in 0..6 {
+  prove every seat in 0..class_size {
     next.knows(buyer, :animal(seat)) == other_next.knows(buyer, :animal(seat))
       and next.knows(buyer, :apprentice(seat)) == other_next.knows(buyer, :apprentice(seat))
   }
 
-  prove every seat in 0..6 {
+  prove every seat in 0..class_size {
     if next.knows(buyer, :animal(seat)) {
       next.wishes.animals[seat] == other_next.wishes.animals[seat]
     }
   }
 
-  prove every seat in 0..6 {
+  prove every seat in 0..class_size {
     if next.knows(buyer, :apprentice(seat)) {
       next.wishes.apprentices[seat] == other_next.wishes.apprentices[seat]
     }

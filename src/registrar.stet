@@ -145,10 +145,11 @@ pub fn register(lists: Lists) -> Register {
   // An animal that can't trade up now never can, whatever the others do, so one pass is enough.
   for animal in 0..class_size {
     invariant hall.is_settled(lists) and hall.is_told_by(lists, events)
+
+    // No allowed matching is better for an animal that has had its turn.
     invariant every seat in 0..animal { hall.has_its_best(lists, seat) }
 
     while hall.after_trading_up(lists, animal, edit events) is some(traded) {
-      invariant hall.is_settled(lists) and hall.is_told_by(lists, events)
       invariant every seat in 0..animal { hall.has_its_best(lists, seat) }
       decreases hall.standards[animal]
 

@@ -57,11 +57,6 @@ proof fn suitors_stay_on_course(hall: Hall, lists: Lists, suitor: Apprentice, an
       goal.owners[animal] is some(owner)
         and (owner == suitor or place(list, owner) < place(list, suitor))
     }
-  } by {
-    prove goal.familiars[suitor] == animal
-      or prefers(lists.apprentices[suitor], animal, goal.familiars[suitor])
-    prove goal.familiars[suitor] == animal
-      or not prefers(lists.animals[animal], suitor, goal.owners[animal])
   }
 }
 
