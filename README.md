@@ -29,42 +29,63 @@ keeps Quill, your second:
     echo 'submit Pudding Quill' | tmp/main --seed 7
 
 ## What's proved
-- Whatever lists are handed in, the matching comes to an end, and in it:
-  - no apprentice or animal has two partners,
-  - no apprentice and animal both prefer each other to their matches, by those lists,
-  - nobody has a partner whom they left off their list, and
-  - the animals have traded up as far as they can: no matching that keeps those three rules gives
-    any animal an owner that it likes better.
-- The registrar's record of proposals and jiltings adds up to the final matches. In it each apprentice
-  goes down her list and skips nobody, and an animal jilts its owner before it takes another.
-- The registrar is handed the list that was read from your last line, and the ones that your
-  classmates chose. Its own record goes to be printed, and its own matches to be scored.
-- A classmate's list depends only on who she is, her notebook and her dice, so never on your list or
-  on a ranking that she hasn't paid for. What she buys goes by her notebook and her treats alone. A
-  notebook has its owner's wishes and the rankings that she paid for, and no others.
-- No answer to a command depends on a ranking that you haven't paid for, be it the crystal ball, a
-  receipt or a refusal. Only a purchase changes the day, and it's made with your own treats.
-- A classmate imagines 200 days, each of which agrees with her notebook. She rates her list on them
-  at least as high as her honest one, each way of moving one animal in it, and each of those cut
-  short. How she rates a list is only tested.
-- Everyone begins with five treats, and nobody spends more. A purchase costs its buyer its price and
-  nobody else anything, and a refused one changes nothing.
-- You can buy whatever you can afford, except a ranking that you have, or swaying one that you lack,
-  your own, or one where there's no higher place.
-- Feeding or tempting swaps one name with the one above it, in one ranking. Asking changes none.
-- An apprentice's points, and her familiar's, go by their true wishes: 10, 7, 5, 3, 2 or 1, and 0 for
-  having no partner.
-- Each apprentice is in the standings once, placed by those points, with her familiar's breaking a
-  tie. The prize goes to exactly those whom nobody beats, and there's always at least one.
+**The matching.** Whatever lists are handed in, it comes to an end, and:
+- No apprentice or animal has two partners.
+- No apprentice and animal both prefer each other to their matches, by those lists.
+- Nobody has a partner whom they left off their list.
+- The animals have traded up as far as they can. No matching that keeps those three rules gives any
+  animal an owner that it likes better.
+- The registrar's record of proposals and jiltings adds up to the final matches. In it, each
+  apprentice goes down her list and skips nobody, and an animal jilts its owner before it takes
+  another.
 
-## What's only tested
-- The printed notebook, lists, proposals, jiltings, scores, places and prize agree with each other and
-  keep the rules above. test/transcripts.py checks this on the built program.
-- Until you hand in a list, nothing is printed but the opening, the prompts and those answers.
-- The dice don't foretell the deal. Both come from the seed, which no classmate is given.
-- No list at all beats the one that hindsight names.
-- The deal, the prices, how classmates spend treats and rate lists, the crystal
-  ball's sums and reading commands.
+The ceremony is handed the list that was read from your last line, and the ones that your classmates
+chose. Reading that line, and putting the record into words, are only tested.
+
+**Secrets.**
+- A notebook has its owner's wishes and the rankings that she paid for, and no others.
+- A classmate's list depends only on who she is, her notebook and her dice, so not on your list or on
+  a ranking that she hasn't paid for. Each purchase of hers goes by her notebook and her treats alone.
+- No answer to your commands depends on a ranking that you haven't paid for, be it the crystal ball,
+  a receipt or a refusal.
+
+These proofs take the dice as given. The seed makes both the dice and the deal, and no classmate is
+given it. That the dice don't foretell the deal is only tested, and they aren't made to resist code
+that sets out to work the seed back from them. It's also only tested that the game prints nothing
+but its opening, prompts, mistakes and those answers before you hand in a list.
+
+**Classmates' lists.** A classmate imagines 200 days, each of which agrees with her notebook. On them
+she rates her list at least as high as her honest one, each way of moving one animal in it, and each
+of those cut short. How she rates a list, and how she guesses at what she doesn't know, are only
+tested.
+
+**Treats.**
+- Everyone begins with five, and nobody spends more. A purchase costs its buyer its price and nobody
+  else anything, and a refused one changes nothing.
+- A purchase is refused only if you can't afford it, ask for a ranking that you have, sway your own
+  or one that you lack, or sway a name that's already first.
+- Feeding or tempting swaps that name with the one above it, in that ranking. Nothing else in any
+  ranking changes, and asking changes none.
+- Of your commands, only a purchase changes the day, and it's made with your own treats.
+
+**Scores.**
+- An apprentice's points, and her familiar's, go by their true wishes: 10, 7, 5, 3, 2 or 1, and 0
+  for having no partner.
+- Each apprentice is in the standings once, placed by her points, with her familiar's breaking a tie.
+- The prize goes to just those whom nobody beats, and there's always at least one.
+
+The ceremony has those worked out from the day's true wishes and the registrar's matches. Printing
+them is only tested.
+
+Apart from the matching coming to an end, these proofs are about runs that finish. None says that the
+program can't panic.
+
+## What else is only tested
+- The printed notebook, lists, proposals, jiltings, scores, places and prize agree with each other
+  and keep the rules above. test/transcripts.py checks this on the built program, and needs python3.
+- Hindsight is right about what honesty would have brought, and no list beats the one that it names.
+- Classmates spend all their treats, and do hand in shortened and reordered lists.
+- The deal, the prices, the crystal ball's sums and the exit codes.
 
 That a ranking names all six of the other side is checked at run time. The crystal ball's odds are
 estimates, which guess at how your classmates play. NOTES.md says how the spec was read.
