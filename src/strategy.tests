@@ -1,3 +1,6 @@
+import ./cast { player }
+import ./day { Day }
+
 fn outlook_of(truth: wishes.Wishes) -> Outlook {
   Outlook { apprentice: 0, ranking: truth.apprentices[0], days: [truth.honest_lists()] }
 }
@@ -64,4 +67,23 @@ test "a list is worth its points on each day, less the dread for each day alone"
   expect outlook.worth([0, 1], 0) == 10 + 10 + 7
   expect outlook.worth([1, 0], 4) == 7 + 7 + 7 - 4
   expect outlook.worth([0], 4) == 10 + 10 - 4 - 4
+}
+
+// Animals make up their minds before any treat is spent, and tempting sways nobody but its target.
+test "tempting a classmate changes nobody's guesses at anyone else's list" (
+  seed: Int,
+  tempted: Apprentice,
+  offers: [Animal; 4],
+  guesser: Apprentice,
+) {
+  var day = Day.new(seed).after(player, :ask(:apprentice(tempted)))
+  before = imagine(day.notebook(guesser), guesser, day.dice[guesser])
+  for animal in offers { day = day.after(player, :tempt(tempted, animal)) }
+  after = imagine(day.notebook(guesser), guesser, day.dice[guesser])
+  for at, guess in after.days {
+    expect guess.animals == before.days[at].animals
+    expect seats.all(
+      seat => seat == tempted or guess.apprentices[seat] == before.days[at].apprentices[seat]
+    )
+  }
 }
