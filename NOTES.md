@@ -30,7 +30,8 @@
 - Apprentices begin proposing in seat order, the player first, and animals trade up in seat order.
 - An animal that couldn't do better by leaving stays put, and nothing is printed for it.
 - Animals hand in their true rankings, which lean toward the apprentices who want them least: cats'
-  most, then owls', then toads'.
+  most, then owls', then toads'. That goes by the wishes that were dealt, so tempting a classmate
+  changes no animal's ranking, and nobody's guess at one.
 - Classmates get five treats too, and spend them before the player does. They only ask and feed
   animals.
 - A ranking that has been asked for stays up to date in the buyer's notebook, so a classmate may see

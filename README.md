@@ -43,7 +43,8 @@ The ceremony is handed the list that was read from your last line, and the ones 
 chose. Reading that line, and putting the record into words, are only tested.
 
 **Secrets.**
-- A notebook has its owner's wishes and the rankings that she paid for, and no others.
+- A notebook has its owner's wishes and the rankings that she paid for, and no others. If you've
+  tempted one of those apprentices, it also remembers what she wished for before.
 - A classmate's list depends only on who she is, her notebook and her dice, so not on your list or on
   a ranking that she hasn't paid for. Each purchase of hers goes by her notebook and her treats alone.
 - No answer to your commands depends on a ranking that you haven't paid for, be it the crystal ball,
@@ -84,6 +85,8 @@ program can't panic.
 - The printed notebook, lists, proposals, jiltings, scores, places and prize agree with each other
   and keep the rules above. test/transcripts.py checks this on the built program, and needs python3.
 - Hindsight is right about what honesty would have brought, and no list beats the one that it names.
+- Tempting a classmate changes no guess at anyone else's list. After four tempts, the crystal ball's
+  odds are near what happens, on average over 200 days (test/odds.py).
 - Classmates spend all their treats, and do hand in shortened and reordered lists.
 - The deal, the prices, the crystal ball's sums and the exit codes.
 

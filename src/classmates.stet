@@ -14,9 +14,16 @@ pub fn spend_treats(edit day: Day) {
       and next_purchase(now.notebook(buyer), buyer, now.treats_left(buyer)) == purchase
   }
 
+  // Only the player tempts, so nobody remembers a first wish that she wasn't shown.
+  claim day.wishes.apprentices == old day.wishes.apprentices
+
   for classmate in classmates {
+    invariant day.wishes.apprentices == old day.wishes.apprentices
+
     while next_purchase(day.notebook(classmate), classmate, day.treats_left(classmate))
         is some(purchase) {
+      invariant day.wishes.apprentices == old day.wishes.apprentices
+
       day.buy(classmate, purchase) catch _ { panic("a classmate knows what she may buy") }
     }
   }
@@ -25,6 +32,8 @@ pub fn spend_treats(edit day: Day) {
 // She asks her two favorites, and feeds the one that's nearer to putting her first.
 // Any treats that are left go on asking the other animals.
 fn next_purchase(notebook: Notebook, classmate: Apprentice, treats: Int) -> Purchase? {
+  claim result is not some(:tempt(_, _))
+
   ranking = notebook.apprentices[classmate] else panic("an apprentice knows her own wishes")
   var options = List<Purchase>()
   for animal in ranking[..2] {

@@ -1,7 +1,7 @@
 // The state of one Registration Day, up to the moment when the lists are handed in.
 import random { Rng }
 import ./cast { Animal, Apprentice, class_size, player, seats }
-import ./wishes { Notebook, Wishes, move_up, moved_up, place }
+import ./wishes { Notebook, Ranking, Wishes, move_up, moved_up, place }
 
 pub const allowance = 5
 
@@ -23,6 +23,8 @@ pub type Refusal = known_already | own_wishes | ask_first(Subject) | first_alrea
 // The seed isn't kept, since whoever has it can deal everyone's wishes again.
 pub type Day {
   pub readonly wishes: Wishes,
+  // Each apprentice's ranking as it was dealt, which is what the animals lean against.
+  pub readonly first_wishes: [Ranking; class_size],
   // What each apprentice rolls to guess at what she doesn't know.
   pub readonly dice: [Rng; class_size],
   pub readonly purchases: [List<Purchase>; class_size],
@@ -35,10 +37,13 @@ pub fn Day.new(seed: Int) -> Day {
     result.purchases[seat].is_empty() and result.treats_left(seat) == 5
   }
 
+  claim result.first_wishes == result.wishes.apprentices
+
   // The deal takes stream 0, so nobody's dice repeat it.
   var rng = random.new(seed), dice = [rng; class_size]
   for seat in seats { dice[seat] = random.stream(seed, 1 + seat) }
-  Day { wishes: wishes.deal(edit rng), dice, purchases: [List(); class_size] }
+  dealt = wishes.deal(edit rng)
+  Day { wishes: dealt, first_wishes: dealt.apprentices, dice, purchases: [List(); class_size] }
 }
 
 pub fn Day.treats_left(self, apprentice: Apprentice) -> Int {
@@ -102,7 +107,7 @@ pub fn Day.buy(edit self, buyer: Apprentice, purchase: Purchase) {
     }
   }
 
-  claim identical(@dice, old @dice)
+  claim identical(@dice, old @dice) and @first_wishes == old @first_wishes
 
   // Feeding moves the buyer up one place for that animal. Every other animal's ranking stays.
   claim every seat in 0..class_size {
@@ -149,10 +154,19 @@ pub fn Day.notebook(self, apprentice: Apprentice) -> Notebook {
     result.animals[seat] == if is_known { some(@wishes.animals[seat]) } else { none }
   }
 
+  // She remembers what those apprentices wished for before they were tempted.
+  claim every seat in 0..class_size {
+    is_swayed = result.apprentices[seat] is some(known) and known != @first_wishes[seat]
+    result.before_tempting[seat] == if is_swayed { some(@first_wishes[seat]) } else { none }
+  }
+
   var notebook = Notebook {}
   for seat in 0..class_size {
     if @knows(apprentice, :apprentice(seat)) {
       notebook.apprentices[seat] = @wishes.apprentices[seat]
+      if @wishes.apprentices[seat] != @first_wishes[seat] {
+        notebook.before_tempting[seat] = @first_wishes[seat]
+      }
     }
 
     if @knows(apprentice, :animal(seat)) { notebook.animals[seat] = @wishes.animals[seat] }
@@ -175,7 +189,7 @@ pub spec fn look_alike(day: Day, other_day: Day, apprentice: Apprentice) -> Bool
     and identical(day.dice[apprentice], other_day.dice[apprentice])
 }
 
-// She pays to learn a ranking in which the two days differ.
+// She pays to learn a ranking in which the two days differ, or differed before it was swayed.
 pub spec fn buys_a_difference(
   day: Day,
   other_day: Day,
@@ -184,6 +198,7 @@ pub spec fn buys_a_difference(
 ) -> Bool {
   purchase is :ask(subject) and day.refusal(buyer, purchase) is none and match subject {
     :apprentice(seat) => day.wishes.apprentices[seat] != other_day.wishes.apprentices[seat]
+      or day.first_wishes[seat] != other_day.first_wishes[seat]
     :animal(seat) => day.wishes.animals[seat] != other_day.wishes.animals[seat]
   }
 }
@@ -225,6 +240,7 @@ pub proof fn purchases_keep_secrets(
   prove every seat in 0..class_size {
     if next.knows(buyer, :apprentice(seat)) {
       next.wishes.apprentices[seat] == other_next.wishes.apprentices[seat]
+        and next.first_wishes[seat] == other_next.first_wishes[seat]
     }
   }
 

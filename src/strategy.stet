@@ -34,7 +34,8 @@ pub fn imagine(notebook: Notebook, apprentice: Apprentice, dice: Rng) -> Outlook
 fn imagine_day(notebook: Notebook, apprentice: Apprentice, edit rng: Rng) -> Lists {
   claim agrees_with(notebook, result)
 
-  var guess = notebook.imagine(edit rng)
+  // The animals took their leanings, and the classmates fed them, before anyone was tempted.
+  var guess = notebook.untempted().imagine(edit rng)
   for other in seats {
     fed = guess.apprentices[other][rng.below(2)]
     if other != apprentice
@@ -42,6 +43,10 @@ fn imagine_day(notebook: Notebook, apprentice: Apprentice, edit rng: Rng) -> Lis
         and place(guess.animals[fed], other) > 0 {
       move_up(edit guess.animals[fed], other)
     }
+  }
+
+  for seat in 0..class_size {
+    if notebook.apprentices[seat] is some(known) { guess.apprentices[seat] = known }
   }
 
   var lists = guess.honest_lists()

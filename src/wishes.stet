@@ -12,6 +12,18 @@ pub data Wishes { apprentices: [Ranking; class_size], animals: [Ranking; class_s
 pub data Notebook {
   apprentices: [Ranking?; class_size] = [none; class_size],
   animals: [Ranking?; class_size] = [none; class_size],
+  // How each known apprentice's ranking began the day, if it has been swayed since.
+  before_tempting: [Ranking?; class_size] = [none; class_size],
+}
+
+// The notebook as it would be if no apprentice had been tempted.
+pub fn Notebook.untempted(self) -> Notebook {
+  var notebook = Notebook { apprentices: @apprentices, animals: @animals }
+  for seat in 0..class_size {
+    if @before_tempting[seat] is some(ranking) { notebook.apprentices[seat] = ranking }
+  }
+
+  notebook
 }
 
 // Counts from 0, for the favorite.
