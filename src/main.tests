@@ -46,6 +46,15 @@ test "the crystal ball is free, and changes nothing" with scenarios {
   })
 }
 
+test "the crystal ball doesn't promise an animal that one of its own guesses loses" with scenarios {
+  with_game(() => {
+    printed = run_command("--seed 918", input: "ask v\nask e\ntry v\nsubmit v\n").stdout
+    row = printed.lines().first_where(line => line.starts_with("  V  ")) else panic("no odds")
+    expect row.words().list() == ["V", "-", "-", "-", "99.5%", "-", "-", "0.5%", "3.0"]
+    expect printed.contains("You had nobody left to ask.")
+  })
+}
+
 // The proof that secrets are kept is about `answer`, so main mustn't add to what that says.
 test "before a list is in, only the opening, the prompts and the answers are printed"
     with scenarios {
