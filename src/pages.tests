@@ -1,4 +1,6 @@
+import random
 import ./registrar { Lists }
+import ./strategy
 
 test "the crystal ball counts each outcome, and averages the points" {
   // Mittens would have the player on one day of the four, and Soot on three.
@@ -17,4 +19,21 @@ test "the crystal ball counts each outcome, and averages the points" {
       M S    50%      25%      -       -        -     -     25%     6.8
       Q        -        -      -       -        -     -    100%     0.0
     """
+}
+
+test "the crystal ball's odds are just the shares of its guesses, so they add up to 100%" (
+  seed: Int,
+  list: List<Animal>,
+) {
+  var notebook = Notebook {}
+  notebook.apprentices[player] = seats
+  outlook = strategy.imagine(notebook, player, random.new(seed))
+  outcomes = outlook.outcomes(list)
+  cells = crystal_ball(outlook, [list]).lines()[2].words().list().last_items(8)[..7]
+  odds = cells.map(cell => if cell == "-" { some(0.0) } else { cell.trim_suffix("%").to_float() })
+  columns_familiars: [Animal?] = [0, 1, 2, 3, 4, 5, none]
+  for at, familiar in columns_familiars {
+    guesses = outcomes.count(outcome => outcome == familiar)
+    expect odds[at] == 100.0 * F64(guesses) / F64(outcomes.size)
+  }
 }
