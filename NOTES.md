@@ -39,6 +39,7 @@
 - Asking twice, tempting yourself and swaying someone who is already first are refused.
 - A classmate tests her honest list, each way of moving one animal in it, and each of those cut
   short, on 200 imagined days. Agnes most dreads going home alone, and Briar least.
+- The crystal ball's odds are the exact shares of its 200 guesses. A dash means none of them.
 - A list names at least one animal, and none twice. A line that can't be understood costs nothing.
 - `quit`, or the end of the input, ends the day with no matching and exit code 0. A bad option or
   unreadable input exits with 2.

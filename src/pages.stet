@@ -123,6 +123,7 @@ pub fn crystal_ball(outlook: Outlook, lists: [List<Animal>]) -> Text {
   "THE CRYSTAL BALL ({day_count} guesses at what you don't know)\n{columns(rows, alignments)}"
 }
 
+// One decimal place is exact for 200 guesses, so only what happens in all of them shows as 100%.
 fn share(count: Int, total: Int) -> Text {
-  if count == 0 { "-" } else { "{(100.0 * F64(count) / F64(total)).to_fixed(0)}%" }
+  if count == 0 { "-" } else { "{(100.0 * F64(count) / F64(total)).to_fixed(1)}%" }
 }

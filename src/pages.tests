@@ -15,9 +15,9 @@ test "the crystal ball counts each outcome, and averages the points" {
 
   expect crystal_ball(outlook, [[0, 1], [2]]) == """
     THE CRYSTAL BALL (4 guesses at what you don't know)
-      List  Soot  Mittens  Quill  Vesper  Pudding  Wart  nobody  Points
-      M S    50%      25%      -       -        -     -     25%     6.8
-      Q        -        -      -       -        -     -    100%     0.0
+      List   Soot  Mittens  Quill  Vesper  Pudding  Wart  nobody  Points
+      M S   50.0%    25.0%      -       -        -     -   25.0%     6.8
+      Q         -        -      -       -        -     -  100.0%     0.0
     """
 }
 
