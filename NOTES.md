@@ -19,7 +19,8 @@
 6. Everyone is scored by their true wishes, whatever they handed in.
 7. Nobody spends treats that they don't have, and a refused purchase costs nothing.
 8. A purchase changes no ranking but the one that it sways, and nobody's treats but the buyer's.
-9. The animals trade up as far as any stable matching allows.
+9. The animals trade up as far as any stable matching allows. Each new owner is better than the last,
+   and no better one is refused.
 10. Classmates test shortened and reordered lists, and hand in one that they rate highest.
 11. Until my list is in, nothing that I'm told depends on a ranking that I haven't paid for, except
     the seed, which plays the day again.

@@ -36,8 +36,8 @@ keeps Quill, your second:
 - The animals have traded up as far as they can. No matching that keeps those three rules gives any
   animal an owner that it likes better.
 - The registrar's record of proposals and jiltings adds up to the final matches. In it, each
-  apprentice goes down her list and skips nobody, and an animal jilts its owner before it takes
-  another.
+  apprentice goes down her list and skips nobody. An animal says yes just to a suitor on its list
+  whom it likes better than its last owner, and jilts one owner before it takes another.
 
 The ceremony is handed the list that was read from your last line, and the ones that your classmates
 chose. Reading that line, and putting the record into words, are only tested.

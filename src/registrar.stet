@@ -70,9 +70,13 @@ pub spec fn is_best_for_animals(lists: Lists, matching: Matching) -> Bool {
   }
 }
 
-// What someone who has heard nothing but the events can work out: who is with whom, and how many
-// proposals each apprentice has made.
-pub data Tally { matching: Matching = Matching {}, asked: [Size; class_size] = [0; class_size] }
+// What someone who has heard nothing but the events can work out: who is with whom, how many
+// proposals each apprentice has made, and whom each animal last said yes to.
+pub data Tally {
+  matching: Matching = Matching {},
+  asked: [Size; class_size] = [0; class_size],
+  last_owners: [Apprentice?; class_size] = [none; class_size],
+}
 
 // This is none if any event couldn't have followed the ones before it.
 pub spec fn tally_of(lists: Lists, events: [Event]) -> Tally? {
@@ -81,12 +85,15 @@ pub spec fn tally_of(lists: Lists, events: [Event]) -> Tally? {
 }
 
 // Only an apprentice with no familiar proposes, and always to the next animal on her list. An
-// animal jilts nobody but its owner, and has to jilt her before it takes another.
+// animal says yes just if it likes her better than its last owner. It jilts nobody but its owner,
+// and has to jilt her before it takes another.
 pub spec fn after_event(lists: Lists, before: Tally, event: Event) -> Tally? {
   var after = before
   if event is :refused(suitor, animal) | :accepted(suitor, animal, _) {
     if before.matching.familiars[suitor] is not none { return none }
     if lists.apprentices[suitor].get(before.asked[suitor]) != animal { return none }
+    is_better = prefers(lists.animals[animal], suitor, before.last_owners[animal])
+    if is_better != (event is :accepted(_, _, _)) { return none }
     after.asked[suitor] += 1
   }
 
@@ -97,6 +104,7 @@ pub spec fn after_event(lists: Lists, before: Tally, event: Event) -> Tally? {
       if jilted is some(owner) { after.matching.familiars[owner] = none }
       after.matching.familiars[suitor] = animal
       after.matching.owners[animal] = suitor
+      after.last_owners[animal] = suitor
     }
     :gave_up(suitor) => {
       if before.matching.familiars[suitor] is not none { return none }
@@ -334,7 +342,14 @@ spec fn Hall.is_settled(self, lists: Lists) -> Bool {
 }
 
 spec fn Hall.is_told_by(self, lists: Lists, events: [Event]) -> Bool {
-  tally_of(lists, events) == Tally { matching: @matching, asked: @asked }
+  tally_of(lists, events) is some(tally)
+    and tally.matching == @matching
+    and tally.asked == @asked
+    and every animal in 0..class_size {
+      list = lists.animals[animal]
+      @standards[animal]
+        == if tally.last_owners[animal] is some(owner) { place(list, owner) } else { list.size }
+    }
 }
 
 proof fn settled_halls_are_stable(hall: Hall, lists: Lists) {

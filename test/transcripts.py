@@ -40,16 +40,19 @@ def read_lists(printed):
 def follow_proposals(printed, lists):
     """Returns everyone's partner, going by nothing but the printed proposals and jiltings."""
     partners, unasked = {}, {name: list(lists[name]) for name in APPRENTICES}
+    welcome = {name: lists[name] for name in ANIMALS}  # Those who beat all its owners so far.
     for names, line in section(printed, "THE PROPOSALS", "THE SCORES"):
         if "jilted" in line:
             animal, owner = names[-2:]
             assert partners.pop(animal) == owner and partners.pop(owner) == animal, line
         if "proposed" in line:
             assert unasked[names[0]].pop(0) == names[1], line
+            assert (" yes" in line) == (names[0] in welcome[names[1]]), line
         if " yes" in line:
             suitor, animal = names[:2]
             assert suitor not in partners and animal not in partners, line
             partners[suitor], partners[animal] = animal, suitor
+            welcome[animal] = welcome[animal][:welcome[animal].index(suitor)]
     assert all(name in partners or not unasked[name] for name in APPRENTICES)
     return partners
 
