@@ -9,6 +9,15 @@
 - **Whose rankings are "those rankings"?** Both sides'. Treats learn or sway an animal's ranking or
   a classmate's. A swayed ranking is its holder's true wish from then on, and is the one scored.
 - **Is "everyone" scored, animals too?** Yes, but only apprentices compete for the prize.
+- **Should the seed be shown before the list is in?** It's on the first line, so that any day can be
+  played again. But a second copy of the game, given that seed and any list, prints every ranking and
+  the best list to hand in. If scores are ever compared, print it last, and draw it from more than a
+  million days, since those can all be searched for the one that matches a notebook.
+- **Should guesses read between the lines?** Animals lean toward those who want them least, so an
+  animal's ranking hints at who will propose to it. Neither the crystal ball nor a classmate takes
+  that hint, and the ball is too gloomy about an animal that has been asked. Over 3,000 days, it gave
+  a list of just the player's third wish 37% once she'd asked it, and that list won it 58% of the
+  time. Taking the hint would give better odds and stronger classmates, and change how old seeds play.
 
 ## Rules that must always hold
 1. No apprentice or animal gets two partners.

@@ -23,6 +23,8 @@ alone.
 | `submit Quill Wart` | | hand in a list, best first, and hear the result |
 | `look`, `rules`, `help`, `quit` | | see your notebook, the rules or the commands, or leave |
 
+The seed gives the whole day away to anyone who plays it twice.
+
 A name's first letter will do. On day 7, honesty gets you Soot, your fourth choice, but this list
 keeps Quill, your second:
 
@@ -90,5 +92,8 @@ program can't panic.
 - Classmates spend all their treats, and do hand in shortened and reordered lists.
 - The deal, the prices, the crystal ball's sums and the exit codes.
 
-That a ranking names all six of the other side is checked at run time. The crystal ball's odds are
-estimates, which guess at how your classmates play. NOTES.md says how the spec was read.
+That a ranking names all six of the other side is checked at run time.
+
+The crystal ball's odds are estimates. They guess at how your classmates play, and don't work out
+what an animal's ranking says about who wants it, so they often understate your chance of an animal
+that you've asked. NOTES.md says how the spec was read.
