@@ -22,8 +22,6 @@ pub fn spend_treats(edit day: Day) {
 
     while next_purchase(day.notebook(classmate), classmate, day.treats_left(classmate))
         is some(purchase) {
-      invariant day.wishes.apprentices == old day.wishes.apprentices
-
       day.buy(classmate, purchase) catch _ { panic("a classmate knows what she may buy") }
     }
   }

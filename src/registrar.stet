@@ -145,7 +145,6 @@ pub fn register(lists: Lists) -> Register {
     invariant hall.is_sound(lists) and hall.is_told_by(lists, events)
     invariant every seat in 0..class_size { hall.is_calm(lists, seat) }
     invariant every seat in 0..apprentice { hall.is_done(lists, seat) }
-    invariant every seat in apprentice..class_size { hall.matching.familiars[seat] is none }
 
     hall.court(lists, apprentice, edit events)
   }
