@@ -1,14 +1,6 @@
 # Notes
 
 ## Open questions about the spec
-- **How can a dishonest list ever help?** If apprentices propose and the matching stops as soon as
-  everyone is settled, no apprentice can gain by lying (Dubins and Freedman, 1981), and there's no
-  contest. So "the animals keep trading up" is read in full: after the first proposals, an animal
-  also leaves its owner whenever the proposals that follow would bring it a better one. That ends in
-  the stable matching that the animals like best, where a shortened or reordered list can pay.
-- **Whose rankings are "those rankings"?** Both sides'. Treats learn or sway an animal's ranking or
-  a classmate's. A swayed ranking is its holder's true wish from then on, and is the one scored.
-- **Is "everyone" scored, animals too?** Yes, but only apprentices compete for the prize.
 - **Should the seed be shown before the list is in?** It's on the first line, so that any day can be
   played again. But a second copy of the game, given that seed and any list, prints every ranking and
   the best list to hand in. If scores are ever compared, print it last, and draw it from more than a
@@ -35,6 +27,16 @@
     the seed, which plays the day again.
 
 ## Other rules
+The owner has settled these three readings of the spec.
+- **The animals trade up as far as any stable matching allows.** After the first proposals, an animal
+  also leaves its owner whenever the proposals that follow would bring it a better one. That ends in
+  the stable matching that the animals like best, where a shortened or reordered list can pay.
+  Without it, no apprentice could gain by lying (Dubins and Freedman, 1981).
+- **Treats reach both sides' rankings.** They learn or sway an animal's ranking or a classmate's. A
+  swayed ranking is its holder's true wish from then on, and is the one scored.
+- **Animals are scored, but don't compete.** Only an apprentice can win the prize.
+
+The rest are the program's own.
 - A game is one day. A 1st to 6th true wish scores 10, 7, 5, 3, 2 or 1, and no partner scores 0.
 - A tie goes to the apprentice whose familiar scored more. If that's equal too, the place is shared.
 - Apprentices begin proposing in seat order, the player first, and animals trade up in seat order.
