@@ -94,6 +94,13 @@ test "quitting, or the end of the input, hands in nothing" with scenarios {
   })
 }
 
+test "the first line doesn't give the seed away" with scenarios {
+  with_game(() => {
+    printed = run_command(each("", "--seed 7"), input: "quit\n").stdout
+    expect printed.lines()[0] == "REGISTRATION DAY FOR FAMILIARS"
+  })
+}
+
 test "a random day prints the seed that plays it again" with scenarios {
   with_game(() => {
     first = run_command("", input: "submit soot\n").stdout
