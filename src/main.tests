@@ -10,6 +10,11 @@ fn transcript(input: Str) -> Text {
   run.stdout
 }
 
+fn printed_seed(printed: Str) -> Int {
+  last_words = printed.cut_text("\n\nTo play this again, use --seed ").1
+  last_words?.strip_suffix(".\n")?.to_int() else panic("the last line doesn't have the seed")
+}
+
 test "a list is handed in, matched and scored" with scenarios {
   with_game(() => {
     printed = transcript("submit wart soot\n")
@@ -98,6 +103,54 @@ test "the first line doesn't give the seed away" with scenarios {
   with_game(() => {
     printed = run_command(each("", "--seed 7"), input: "quit\n").stdout
     expect printed.lines()[0] == "REGISTRATION DAY FOR FAMILIARS"
+  })
+}
+
+// A line of each kind that doesn't end the day.
+table Line      | text: Str {
+  ask_animal    | "ask p"
+  ask_classmate | "ask a"
+  feed          | "feed p"
+  tempt         | "tempt a s"
+  try_honesty   | "try"
+  try_list      | "try p q"
+  look          | "look"
+  rules         | "rules"
+  help          | "help"
+  mistake       | "dance"
+  blank         | ""
+}
+
+table Ending   | text: Str {
+  submit       | "submit p q"
+  quit         | "quit"
+  end_of_input | ""
+}
+
+test "whatever is typed, the seed is told only once the day is over, and plays it again" (
+  chosen: Int?,
+  lines: [Line; 6],
+  ending: Ending,
+) with scenarios {
+  with_game(() => {
+    input = "{lines.map(line => line.text).join("\n")}\n{ending.text}"
+    printed = run_command(chosen.map(seed => "--seed {seed}") else "", input: input).stdout
+    seed = printed_seed(printed)
+    day_itself = printed.trim_suffix("\nTo play this again, use --seed {seed}.\n")
+    expect chosen is none or chosen == seed
+    expect not day_itself.contains("seed")
+
+    // The odds have short numbers.
+    if "{seed}".size > 3 { expect not day_itself.contains("{seed}") }
+    expect run_command("--seed {seed}", input: input).stdout == printed
+  })
+}
+
+// If there were only 10^15 days, all twenty would be among them.
+test "there are too many random days to search for a notebook" with scenarios {
+  with_game(() => {
+    seeds = List.filled_by(20, _ => printed_seed(run_command("").stdout))
+    expect Set.of(seeds).size == 20 and seeds.any(seed => seed >= 1_000_000_000_000_000)
   })
 }
 
