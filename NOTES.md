@@ -1,10 +1,6 @@
 # Notes
 
 ## Open questions about the spec
-- **Should the seed be shown before the list is in?** It's on the first line, so that any day can be
-  played again. But a second copy of the game, given that seed and any list, prints every ranking and
-  the best list to hand in. If scores are ever compared, print it last, and draw it from more than a
-  million days, since those can all be searched for the one that matches a notebook.
 - **Should guesses read between the lines?** Animals lean toward those who want them least, so an
   animal's ranking hints at who will propose to it. Neither the crystal ball nor a classmate takes
   that hint, and the ball is too gloomy about an animal that has been asked. Over 3,000 days, it gave
@@ -23,8 +19,8 @@
 9. The animals trade up as far as any stable matching allows. Each new owner is better than the last,
    and no better one is refused.
 10. Classmates test shortened and reordered lists, and hand in one that they rate highest.
-11. Until my list is in, nothing that I'm told depends on a ranking that I haven't paid for, except
-    the seed, which plays the day again.
+11. Until my list is in, nothing that I'm told is the seed, or depends on a ranking that I haven't
+    paid for.
 
 ## Other rules
 The owner has settled these three readings of the spec.
@@ -54,4 +50,5 @@ The rest are the program's own.
 - The crystal ball's odds are the exact shares of its 200 guesses. A dash means none of them.
 - A list names at least one animal, and none twice. A line that can't be understood costs nothing.
 - `quit`, or the end of the input, ends the day with no matching and exit code 0. A bad option or
-  unreadable input exits with 2.
+  unreadable input exits with 2, and prints no seed.
+- A random day's seed is any number from 0 to 2^63 - 2, which is too many to search for a notebook.

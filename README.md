@@ -23,7 +23,8 @@ alone.
 | `submit Quill Wart` | | hand in a list, best first, and hear the result |
 | `look`, `rules`, `help`, `quit` | | see your notebook, the rules or the commands, or leave |
 
-The seed gives the whole day away to anyone who plays it twice.
+The last line tells you the day's seed, once you've handed in a list or left. With that seed, the
+same typed lines play the same game again.
 
 A name's first letter will do. On day 7, honesty gets you Soot, your fourth choice, but this list
 keeps Quill, your second:
@@ -51,9 +52,10 @@ chose. Reading that line, and putting the record into words, are only tested.
   a ranking that she hasn't paid for. Each purchase of hers goes by her notebook and her treats alone.
 - No answer to your commands depends on a ranking that you haven't paid for, be it the crystal ball,
   a receipt or a refusal.
+- The line with the seed is printed only after the day has ended, and has the seed that dealt it.
 
-These proofs take the dice as given. The seed makes both the dice and the deal, and no classmate is
-given it. That the dice don't foretell the deal is only tested, and they aren't made to resist code
+These proofs take the dice as given. The seed makes both the dice and the deal, and neither a classmate
+nor the code that plays the day is given it. That the dice don't foretell the deal is only tested, and they aren't made to resist code
 that sets out to work the seed back from them. It's also only tested that the game prints nothing
 but its opening, prompts, mistakes and those answers before you hand in a list.
 

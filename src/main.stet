@@ -19,13 +19,25 @@ data Options {
 Options is cli.Cli { seed as "--seed N" }
 
 fn main() -> u8 {
+  // The seed would deal the day again, so it's told only once that day has been played to its end.
+  claim before tell_seed(told) { Day.new(told) returned _ and play returned _ }
+  claim Day.new.calls.size <= 1 and play.calls.size <= 1
+  claim never uses Console except [cli.read, cli.report, play, tell_seed]
+
   options = cli.read<Options>("familiars") catch e { return cli.report(e) }
-  play(options.seed else Random.below(1_000_000)) catch e { return io.report(2, "familiars: {e}") }
+
+  // There have to be too many random days for anyone to search them for her notebook.
+  seed = options.seed else Random.below(Int.max_value())
+  play(Day.new(seed)) catch e { return io.report(2, "familiars: {e}") }
+  tell_seed(seed)
 
   0
 }
 
-fn play(seed: Int) {
+fn tell_seed(seed: Int) { Console.print("\nTo play this again, use --seed {seed}.") }
+
+// It isn't given the seed, so no page can show it.
+fn play(take day: Day) {
   // The registrar gets the list that the player typed, and the ones that the others chose.
   claim before ceremony.announce(today, lists) {
     last commands.parse returned some(:submit(typed))
@@ -37,9 +49,8 @@ fn play(seed: Int) {
   claim before pages.notebook_page(_) { classmates.spend_treats returned _ }
   claim never uses Day.buy except [classmates.spend_treats, answers.answer]
 
-  var day = Day.new(seed)
   classmates.spend_treats(edit day)
-  say(pages.welcome(seed))
+  say(pages.welcome)
   say(pages.notebook_page(day.notebook(player)))
   say(pages.help)
 

@@ -10,6 +10,10 @@ fn transcript(input: Str) -> Text {
   run.stdout
 }
 
+fn slipping_away(seed: Int) -> Text {
+  "You slip away without handing in a list.\n\nTo play this again, use --seed {seed}.\n"
+}
+
 fn printed_seed(printed: Str) -> Int {
   last_words = printed.cut_text("\n\nTo play this again, use --seed ").1
   last_words?.strip_suffix(".\n")?.to_int() else panic("the last line doesn't have the seed")
@@ -70,7 +74,7 @@ test "before a list is in, only the opening, the prompts and the answers are pri
     var day = Day.new(7)
     classmates.spend_treats(edit day)
     var expected =
-      "{pages.welcome(7)}\n\n{pages.notebook_page(day.notebook(player))}\n\n{pages.help}\n\n"
+      "{pages.welcome}\n\n{pages.notebook_page(day.notebook(player))}\n\n{pages.help}\n\n"
     for line in lines {
       expected.add("{pages.prompt(day.treats_left(player))}\n")
       command = commands.parse(line) else panic("no line is blank")
@@ -78,7 +82,7 @@ test "before a list is in, only the opening, the prompts and the answers are pri
       expected.add("{said}\n\n")
     }
 
-    expected.add("You have 0 treats. What now?\nYou slip away without handing in a list.\n")
+    expected.add("You have 0 treats. What now?\n{slipping_away(7)}")
     expect transcript(lines.join("\n")) == expected
   })
 }
@@ -95,7 +99,7 @@ test "a mistake is explained, and the day goes on" with scenarios {
 test "quitting, or the end of the input, hands in nothing" with scenarios {
   with_game(() => {
     printed = transcript(each("", "quit\nsubmit soot\n"))
-    expect printed.ends_with("What now?\nYou slip away without handing in a list.\n")
+    expect printed.ends_with("What now?\n{slipping_away(7)}")
   })
 }
 
@@ -157,9 +161,157 @@ test "there are too many random days to search for a notebook" with scenarios {
 test "a random day prints the seed that plays it again" with scenarios {
   with_game(() => {
     first = run_command("", input: "submit soot\n").stdout
-    seed = first.cut_text("(seed ").1?.cut(')').0 else panic("no seed was printed")
+    seed = printed_seed(first)
     expect run_command("--seed {seed}", input: "submit soot\n").stdout == first
-    expect run_command("--seed soon").exit_code == 2
+  })
+}
+
+// All that comes before the first prompt, for a player who has these wishes.
+fn opening(wishes: Str) -> Text {
+  """
+    REGISTRATION DAY FOR FAMILIARS
+
+    Six apprentices, six animals, and a Silver Broom for the best match. You score
+    10, 7, 5, 3, 2 or 1 by how much you truly wish for your familiar, and 0 if you
+    have none. But the list that you hand in needn't be honest. Name every animal,
+    and they may pass you down to your last choice as they trade up. Name too few,
+    and you may go home alone.
+
+    YOUR NOTEBOOK (true wishes, best first)
+      You               {wishes}
+      Agnes             ?
+      Briar             ?
+      Cora              ?
+      Dulcie            ?
+      Edith             ?
+      Mittens the cat   ?
+      Soot the cat      ?
+      Quill the owl     ?
+      Vesper the owl    ?
+      Pudding the toad  ?
+      Wart the toad     ?
+
+    COMMANDS (a name's first letter will do)
+      ask Soot           1 treat   learn an animal's ranking, or a classmate's
+      feed Soot          2 treats  move up one place in an animal's ranking
+      tempt Agnes Wart   1 treat   move an animal up one place in a classmate's
+      try                free      see the odds of your honest list, at each length
+      try Soot Quill     free      see the odds of any list
+      submit Soot Quill            hand in this list, best first, and end the day
+      look, rules, help, quit
+    """
+}
+
+test "a day that's left at once ends with its seed" with scenarios {
+  with_game(() => {
+    run = run_command("--seed 7", input: "quit\n")
+    expect run.exit_code == 0
+    expect run.stdout == """
+      {opening("Pudding, Quill, Wart, Soot, Vesper, Mittens")}
+
+      You have 5 treats. What now?
+      You slip away without handing in a list.
+
+      To play this again, use --seed 7.
+
+      """
+  })
+}
+
+test "a day whose input runs out ends with its seed" with scenarios {
+  with_game(() => {
+    run = run_command("--seed 918", input: "ask v\nfeed v\nask e\ntempt e w\nlook\n")
+    expect run.exit_code == 0
+    expect run.stdout == """
+      {opening("Pudding, Soot, Mittens, Vesper, Quill, Wart")}
+
+      You have 5 treats. What now?
+      Vesper takes the treat and confides: Edith, You, Cora, Agnes, Briar, Dulcie.
+
+      You have 4 treats. What now?
+      Vesper warms to you: You, Edith, Cora, Agnes, Briar, Dulcie.
+
+      You have 2 treats. What now?
+      Edith takes the treat and confides: Pudding, Soot, Quill, Wart, Vesper, Mittens.
+
+      You have 1 treat. What now?
+      Edith warms to Wart: Pudding, Soot, Wart, Quill, Vesper, Mittens.
+
+      You have 0 treats. What now?
+      YOUR NOTEBOOK (true wishes, best first)
+        You               Pudding, Soot, Mittens, Vesper, Quill, Wart
+        Agnes             ?
+        Briar             ?
+        Cora              ?
+        Dulcie            ?
+        Edith             Pudding, Soot, Wart, Quill, Vesper, Mittens
+        Mittens the cat   ?
+        Soot the cat      ?
+        Quill the owl     ?
+        Vesper the owl    You, Edith, Cora, Agnes, Briar, Dulcie
+        Pudding the toad  ?
+        Wart the toad     ?
+
+      You have 0 treats. What now?
+      You slip away without handing in a list.
+
+      To play this again, use --seed 918.
+
+      """
+  })
+}
+
+test "a negative seed is played and told" with scenarios {
+  with_game(() => {
+    run = run_command("--seed -5", input: "submit\nsubmit Soot Soot\nrules\nquit\n")
+    expect run.exit_code == 0
+    expect run.stdout == """
+      {opening("Quill, Mittens, Pudding, Vesper, Wart, Soot")}
+
+      You have 5 treats. What now?
+      Write it like this: submit Soot Quill Wart
+
+      You have 5 treats. What now?
+      Soot can be on your list only once.
+
+      You have 5 treats. What now?
+      {pages.rules}
+
+      You have 5 treats. What now?
+      You slip away without handing in a list.
+
+      To play this again, use --seed -5.
+
+      """
+  })
+}
+
+test "a long seed is played and told" with scenarios {
+  with_game(() => {
+    run = run_command("--seed 987654321098765", input: "ask Mittens\nask Agnes\nquit\n")
+    expect run.exit_code == 0
+    expect run.stdout == """
+      {opening("Wart, Soot, Mittens, Pudding, Quill, Vesper")}
+
+      You have 5 treats. What now?
+      Mittens takes the treat and confides: Briar, Edith, Agnes, Dulcie, You, Cora.
+
+      You have 4 treats. What now?
+      Agnes takes the treat and confides: Wart, Mittens, Quill, Vesper, Pudding, Soot.
+
+      You have 3 treats. What now?
+      You slip away without handing in a list.
+
+      To play this again, use --seed 987654321098765.
+
+      """
+  })
+}
+
+test "a bad option prints no seed" with scenarios {
+  with_game(() => {
+    run = run_command("--seed soon")
+    expect run.exit_code == 2 and run.stdout == "" and run.stderr.contains("--seed")
   })
 }
 

@@ -6,17 +6,15 @@ import ./strategy { Outlook }
 import ./wishes { Notebook, Ranking }
 import ./words { animal_title, columns, list_animals, list_apprentices, subject_name }
 
-pub fn welcome(seed: Int) -> Text {
-  """
-    REGISTRATION DAY FOR FAMILIARS (seed {seed})
+pub const welcome = """
+  REGISTRATION DAY FOR FAMILIARS
 
-    Six apprentices, six animals, and a Silver Broom for the best match. You score
-    10, 7, 5, 3, 2 or 1 by how much you truly wish for your familiar, and 0 if you
-    have none. But the list that you hand in needn't be honest. Name every animal,
-    and they may pass you down to your last choice as they trade up. Name too few,
-    and you may go home alone.
-    """
-}
+  Six apprentices, six animals, and a Silver Broom for the best match. You score
+  10, 7, 5, 3, 2 or 1 by how much you truly wish for your familiar, and 0 if you
+  have none. But the list that you hand in needn't be honest. Name every animal,
+  and they may pass you down to your last choice as they trade up. Name too few,
+  and you may go home alone.
+  """
 
 pub const help = """
   COMMANDS (a name's first letter will do)

@@ -28,3 +28,4 @@ status=0
 "$PROGRAM" --seed 7 < . > out 2>&1 || status=$?
 [ "$status" = 2 ] || { echo "expected exit code 2, but got $status"; exit 1; }
 expect_text 'familiars: "standard input"'
+if grep -q seed out; then echo "a day that didn't end printed its seed"; exit 1; fi

@@ -89,7 +89,7 @@ def check_hindsight(printed, lists, ranking):
         points, familiar = outcome(names)
         return f"{familiar} ({points} point{'' if points == 1 else 's'})"
 
-    said = printed.split("IN HINDSIGHT\n")[1].splitlines()
+    said = printed.split("IN HINDSIGHT\n")[1].split("\n\nTo play this again")[0].splitlines()
     if lists["You"] != ranking:
         assert said.pop(0) == f"  Honesty would have brought you {prize(ranking)}."
     best = max(EVERY_LIST, key=outcome)
@@ -144,7 +144,9 @@ for seed in [*range(40), -2**63, 2**63 - 1]:
     classmates_lists = []
     for _ in range(2):
         submitted = dice.sample(ANIMALS, dice.randint(1, 6))
-        lists = check_day(play(seed, treats + ["look", "submit " + " ".join(submitted)]))
+        printed = play(seed, treats + ["look", "submit " + " ".join(submitted)])
+        assert printed.endswith(f".\n\nTo play this again, use --seed {seed}.\n")
+        lists = check_day(printed)
         assert lists["You"] == submitted
         classmates_lists.append([lists[name] for name in APPRENTICES[1:]])
     assert classmates_lists[0] == classmates_lists[1]
