@@ -1,5 +1,6 @@
 import ./cast { player }
-import ./day { Day }
+import ./classmates
+import ./day { Day, Purchase }
 
 fn outlook_of(truth: wishes.Wishes) -> Outlook {
   Outlook { apprentice: 0, ranking: truth.apprentices[0], days: [truth.honest_lists()] }
@@ -85,5 +86,39 @@ test "tempting a classmate changes nobody's guesses at anyone else's list" (
     expect seats.all(
       seat => seat == tempted or guess.apprentices[seat] == before.days[at].apprentices[seat]
     )
+  }
+}
+
+// However an animal's ranking was learned or swayed, and whoever is guessing.
+test "whoever a known animal puts in each place wants it as often in the guesses as in truth" (
+  asked: Animal,
+  purchases: [Purchase; 4],
+  guesser: Apprentice,
+) {
+  set_time_limit(120s)
+  day_count = 1500
+  var surplus = [[0; class_size]; class_size]
+  for seed in 0..day_count {
+    var day = Day.new(seed)
+    classmates.spend_treats(edit day)
+    day = day.after(player, :ask(:animal(asked)))
+    for purchase in purchases { day = day.after(player, purchase) }
+    notebook = day.notebook(guesser)
+    var dice = copy day.dice[guesser]
+    guess = imagine_day(notebook, guesser, edit dice)
+    for animal in seats {
+      ranking = notebook.animals[animal] else continue
+      for at, seat in ranking {
+        // A classmate can't know whom the player has tempted.
+        wishes = notebook.apprentices[seat] else day.first_wishes[seat]
+        if guess.apprentices[seat][..3].has(animal) { surplus[animal][at] += 1 }
+        if wishes[..3].has(animal) { surplus[animal][at] -= 1 }
+      }
+    }
+  }
+
+  // Chance alone makes a difference of about 1 day in 100.
+  for by_place in surplus {
+    for days in by_place { expect days.abs() < day_count / 10 }
   }
 }
