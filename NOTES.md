@@ -1,11 +1,7 @@
 # Notes
 
 ## Open questions about the spec
-- **Should guesses read between the lines?** Animals lean toward those who want them least, so an
-  animal's ranking hints at who will propose to it. Neither the crystal ball nor a classmate takes
-  that hint, and the ball is too gloomy about an animal that has been asked. Over 3,000 days, it gave
-  a list of just the player's third wish 37% once she'd asked it, and that list won it 58% of the
-  time. Taking the hint would give better odds and stronger classmates, and change how old seeds play.
+None.
 
 ## Rules that must always hold
 1. No apprentice or animal gets two partners.
@@ -21,6 +17,7 @@
 10. Classmates test shortened and reordered lists, and hand in one that they rate highest.
 11. Until my list is in, nothing that I'm told is the seed, or depends on a ranking that I haven't
     paid for.
+12. Every guess agrees with all that's in the guesser's notebook.
 
 ## Other rules
 The owner has settled these three readings of the spec.
@@ -47,7 +44,14 @@ The rest are the program's own.
 - Asking twice, tempting yourself and swaying someone who is already first are refused.
 - A classmate tests her honest list, each way of moving one animal in it, and each of those cut
   short, on 200 imagined days. Agnes most dreads going home alone, and Briar least.
-- The crystal ball's odds are the exact shares of its 200 guesses. A dash means none of them.
+- Guesses take the hint that a known animal's ranking gives about who wants it, in the crystal ball
+  and when classmates test their lists. The hint comes from the guesser's own notebook alone. She
+  allows for her own feeding, and isn't told of anyone else's.
+- The crystal ball's odds are the exact shares of its 200 guesses. A dash means none of them. The
+  same notebook on the same seed gives the same odds.
+- Over many days, the ball's odds of going home alone average within 10 points of what happens, for
+  each way of spending treats in README.md's table. No single day's need be right.
+- `try` and `submit` each answer within a second, whatever the notebook holds.
 - A list names at least one animal, and none twice. A line that can't be understood costs nothing.
 - `quit`, or the end of the input, ends the day with no matching and exit code 0. A bad option or
   unreadable input exits with 2, and prints no seed.

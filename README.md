@@ -26,10 +26,36 @@ alone.
 The last line tells you the day's seed, once you've handed in a list or left. With that seed, the
 same typed lines play the same game again.
 
-A name's first letter will do. On day 7, honesty gets you Soot, your fourth choice, but this list
+A name's first letter will do. On day 7, honesty gets you Wart, your third choice, but this list
 keeps Quill, your second:
 
     echo 'submit Pudding Quill' | tmp/main --seed 7
+
+## How good the odds are
+The crystal ball's odds are estimates, and no single day's need be right. Animals lean toward those
+who want them least, so the ball reads each ranking that you've asked for as a hint of who your
+rivals are. Your classmates do the same. These are its average odds of going home alone on seeds 1
+to 400, as `PROGRAM=tmp/main test/odds.py 1 400` measures them:
+
+| You | And list | The ball says | It happens |
+|-|-|-|-|
+| ask nobody | your third wish | 37% | 38% |
+| ask your third wish | that animal | 38% | 38% |
+| ask your first three wishes | the first two | 39% | 36% |
+| ask your first five wishes | the first three | 15% | 14% |
+| ask your third wish, and feed it twice | that animal | 12% | 10% |
+| tempt a classmate four times with her fifth wish | that animal | 74% | 74% |
+
+On 2,000 other days, each row was within 3 points. Asking makes a day's odds sharper, but does
+little for choosing among the rows of `try`. On those days, following the best row earned
+5.5 points with nobody asked, and the same with five animals asked.
+
+The guesses still leave some things out:
+- They have each classmate hand in her honest list, cut at random to three names or more. Real
+  classmates reorder theirs, and cut them by their tempers and by what they've learned.
+- They allow only roughly for whom the classmates have fed.
+- They weigh a hint by a fitted formula that rules nothing out, so a few guesses have wishes that
+  couldn't have gone with a ranking that you know.
 
 ## What's proved
 **The matching.** Whatever lists are handed in, it comes to an end, and:
@@ -47,7 +73,8 @@ chose. Reading that line, and putting the record into words, are only tested.
 
 **Secrets.**
 - A notebook has its owner's wishes and the rankings that she paid for, and no others. If you've
-  tempted one of those apprentices, it also remembers what she wished for before.
+  tempted one of those apprentices, it also remembers what she wished for before. It counts her
+  own feeding, and nobody else's.
 - A classmate's list depends only on who she is, her notebook and her dice, so not on your list or on
   a ranking that she hasn't paid for. Each purchase of hers goes by her notebook and her treats alone.
 - No answer to your commands depends on a ranking that you haven't paid for, be it the crystal ball,
@@ -59,10 +86,11 @@ nor the code that plays the day is given it. That the dice don't foretell the de
 that sets out to work the seed back from them. It's also only tested that the game prints nothing
 but its opening, prompts, mistakes and those answers before you hand in a list.
 
-**Classmates' lists.** A classmate imagines 200 days, each of which agrees with her notebook. On them
-she rates her list at least as high as her honest one, each way of moving one animal in it, and each
-of those cut short. How she rates a list, and how she guesses at what she doesn't know, are only
-tested.
+**Guesses, and classmates' lists.** A classmate imagines 200 days, and so does the crystal ball. Each
+agrees with the guesser's notebook: an animal that she knows hands in its ranking, and an apprentice
+the start of hers. On those days, a classmate rates her list at least as high as her honest one, each
+way of moving one animal in it, and each of those cut short. How she rates a list, and how anyone
+guesses at what she doesn't know, are only tested.
 
 **Treats.**
 - Everyone begins with five, and nobody spends more. A purchase costs its buyer its price and nobody
@@ -89,13 +117,14 @@ program can't panic.
 - The printed notebook, lists, proposals, jiltings, scores, places and prize agree with each other
   and keep the rules above. test/transcripts.py checks this on the built program, and needs python3.
 - Hindsight is right about what honesty would have brought, and no list beats the one that it names.
-- Tempting a classmate changes no guess at anyone else's list. After four tempts, the crystal ball's
-  odds are near what happens, on average over 200 days (test/odds.py).
+- Tempting a classmate, or feeding an animal, changes none of your guesses at anyone else's list.
+- In each row of the table above, the ball is within 10 points over 200 days (test/odds.py). Whoever
+  a known animal puts in each place wants it about as often in anyone's guesses as in truth.
+- With a full or swayed notebook, a whole game takes under a second of work. It's about a tenth.
+- A random day's seed is drawn from more than 10^15, and plays the same game again.
 - Classmates spend all their treats, and do hand in shortened and reordered lists.
 - The deal, the prices, the crystal ball's sums and the exit codes.
 
 That a ranking names all six of the other side is checked at run time.
 
-The crystal ball's odds are estimates. They guess at how your classmates play, and don't work out
-what an animal's ranking says about who wants it, so they often understate your chance of an animal
-that you've asked. NOTES.md says how the spec was read.
+NOTES.md says how the spec was read.

@@ -43,7 +43,10 @@ test "classmates do shorten and reorder their lists, Briar most boldly and Agnes
       expect list.size > 0 and Set.of(list).size == list.size
       if list.size < class_size { shortened += 1 }
       if ranking.filter(animal => list.has(animal)) != list { reordered += 1 }
-      names_listed[classmate] += list.size
+
+      // Notebooks matter more than tempers do, so each of them tries her hand with this one.
+      outlook = strategy.imagine(day.notebook(classmate), classmate, day.dice[classmate])
+      for rival in classmates { names_listed[rival] += outlook.best_list(dread(rival)).size }
     }
   }
 

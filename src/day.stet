@@ -160,6 +160,11 @@ pub fn Day.notebook(self, apprentice: Apprentice) -> Notebook {
     result.before_tempting[seat] == if is_swayed { some(@first_wishes[seat]) } else { none }
   }
 
+  // She remembers her own feeding, and learns nothing of anyone else's.
+  claim every seat in 0..class_size {
+    result.times_fed[seat] == @purchases[apprentice].count(purchase => purchase == :feed(seat))
+  }
+
   var notebook = Notebook {}
   for seat in 0..class_size {
     if @knows(apprentice, :apprentice(seat)) {
@@ -170,6 +175,7 @@ pub fn Day.notebook(self, apprentice: Apprentice) -> Notebook {
     }
 
     if @knows(apprentice, :animal(seat)) { notebook.animals[seat] = @wishes.animals[seat] }
+    notebook.times_fed[seat] = @purchases[apprentice].count(purchase => purchase == :feed(seat))
   }
 
   notebook
@@ -244,5 +250,6 @@ pub proof fn purchases_keep_secrets(
     }
   }
 
+  prove next.notebook(buyer).times_fed == other_next.notebook(buyer).times_fed
   prove next.notebook(buyer) == other_next.notebook(buyer)
 }

@@ -28,6 +28,14 @@ test "a list is handed in, matched and scored" with scenarios {
   })
 }
 
+test "README.md's example is true" with scenarios {
+  with_game(() => {
+    printed = transcript("submit Pudding Quill\n")
+    expect printed.contains("You         Quill the owl     2nd")
+    expect printed.contains("Honesty would have brought you Wart (5 points).")
+  })
+}
+
 test "treats reveal and sway rankings, and the animal hands in its new one" with scenarios {
   with_game(() => {
     printed = transcript("feed p\nask p\nfeed p\nask a\nfeed p\ntempt a s\nlook\nsubmit p\n")
@@ -55,11 +63,21 @@ test "the crystal ball is free, and changes nothing" with scenarios {
   })
 }
 
+test "the same notebook gives the same odds, however it was filled" with scenarios {
+  with_game(() => {
+    first = transcript("ask p\nfeed p\nask w\nask a\ntry\n")
+    second = transcript("ask a\ntry q\nask w\nfeed p\nask p\ntry\nfeed p\nlook\ntry\n")
+    expect first.split_text("THE CRYSTAL BALL").last()
+      == second.split_text("THE CRYSTAL BALL").last()
+  })
+}
+
 test "the crystal ball doesn't promise an animal that one of its own guesses loses" with scenarios {
   with_game(() => {
-    printed = run_command("--seed 918", input: "ask v\nask e\ntry v\nsubmit v\n").stdout
+    (seed, odds) = each((918, "- - - 98.5% - - 1.5% 3.0"), (9061, "- - - - - 99.5% 0.5% 1.0"))
+    printed = run_command("--seed {seed}", input: "ask v\nask e\ntry v\nsubmit v\n").stdout
     row = printed.lines().first_where(line => line.starts_with("  V  ")) else panic("no odds")
-    expect row.words().list() == ["V", "-", "-", "-", "99.5%", "-", "-", "0.5%", "3.0"]
+    expect row.words().list().join(" ") == "V {odds}"
     expect printed.contains("You had nobody left to ask.")
   })
 }

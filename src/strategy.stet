@@ -1,6 +1,7 @@
 // Tests a list by running the registrar on days that agree with what an apprentice knows.
 import random { Rng }
 import ./cast { Animal, Apprentice, Seat, class_size, seats }
+import ./hints
 import ./registrar { Lists }
 import ./scores
 import ./wishes { Notebook, Ranking, move_up, place }
@@ -35,7 +36,7 @@ fn imagine_day(notebook: Notebook, apprentice: Apprentice, edit rng: Rng) -> Lis
   claim agrees_with(notebook, result)
 
   // The animals took their leanings, and the classmates fed them, before anyone was tempted.
-  var guess = notebook.untempted().imagine(edit rng)
+  var guess = hints.guess_wishes(notebook.untempted(), apprentice, edit rng).imagine(edit rng)
   for other in seats {
     fed = guess.apprentices[other][rng.below(2)]
     if other != apprentice

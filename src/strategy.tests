@@ -76,8 +76,10 @@ test "tempting a classmate changes nobody's guesses at anyone else's list" (
   tempted: Apprentice,
   offers: [Animal; 4],
   guesser: Apprentice,
+  asked: Animal?,
 ) {
   var day = Day.new(seed).after(player, :ask(:apprentice(tempted)))
+  if asked is some(animal) { day = day.after(guesser, :ask(:animal(animal))) }
   before = imagine(day.notebook(guesser), guesser, day.dice[guesser])
   for animal in offers { day = day.after(player, :tempt(tempted, animal)) }
   after = imagine(day.notebook(guesser), guesser, day.dice[guesser])
@@ -96,7 +98,7 @@ test "whoever a known animal puts in each place wants it as often in the guesses
   guesser: Apprentice,
 ) {
   set_time_limit(120s)
-  day_count = 1500
+  day_count = 4000
   var surplus = [[0; class_size]; class_size]
   for seed in 0..day_count {
     var day = Day.new(seed)
@@ -117,8 +119,26 @@ test "whoever a known animal puts in each place wants it as often in the guesses
     }
   }
 
-  // Chance alone makes a difference of about 1 day in 100.
+  // The guesses are out by up to 6 days in 100, and chance adds about 1.
   for by_place in surplus {
     for days in by_place { expect days.abs() < day_count / 10 }
+  }
+}
+
+test "the player's feeding changes none of her guesses at anyone else's list" (
+  seed: Int,
+  fed: Animal,
+  is_fed_twice: Bool,
+) {
+  var day = Day.new(seed)
+  classmates.spend_treats(edit day)
+  day.buy(player, :ask(:animal(fed)))
+  before = imagine(day.notebook(player), player, day.dice[player])
+  day = day.after(player, :feed(fed))
+  if is_fed_twice { day = day.after(player, :feed(fed)) }
+  after = imagine(day.notebook(player), player, day.dice[player])
+  for at, guess in after.days {
+    expect guess.apprentices == before.days[at].apprentices
+    expect seats.all(seat => seat == fed or guess.animals[seat] == before.days[at].animals[seat])
   }
 }

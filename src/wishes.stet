@@ -14,11 +14,13 @@ pub data Notebook {
   animals: [Ranking?; class_size] = [none; class_size],
   // How each known apprentice's ranking began the day, if it has been swayed since.
   before_tempting: [Ranking?; class_size] = [none; class_size],
+  // How often the notebook's owner has fed each animal. She isn't told who else has.
+  times_fed: [Size; class_size] = [0; class_size],
 }
 
 // The notebook as it would be if no apprentice had been tempted.
 pub fn Notebook.untempted(self) -> Notebook {
-  var notebook = Notebook { apprentices: @apprentices, animals: @animals }
+  var notebook = Notebook { ..self, before_tempting: [none; class_size] }
   for seat in 0..class_size {
     if @before_tempting[seat] is some(ranking) { notebook.apprentices[seat] = ranking }
   }

@@ -23,6 +23,15 @@ expect_text 'The Silver Broom goes to'
 { head -c 10000000 /dev/zero | tr '\0' x; printf '\n\377\nsubmit soot\n'; } | "$PROGRAM" > out
 expect_text 'The Silver Broom goes to'
 
+# The fullest and the most swayed notebooks are answered within a second of work, for the whole game.
+for treats in 'ask m,ask s,ask q,ask v,ask p' 'ask m,feed m,feed m' 'ask s,feed s,ask a,tempt a p'; do
+  for seed in 1 2 3 4 5; do
+    echo "$treats,try,submit m s" | tr , '\n' | (ulimit -t 1; exec "$PROGRAM" --seed $seed) > out
+    expect_text 'THE CRYSTAL BALL (200 guesses'
+    expect_text 'The Silver Broom goes to'
+  done
+done
+
 # Input that can't be read, such as a folder, ends the day with 2 and no matching.
 status=0
 "$PROGRAM" --seed 7 < . > out 2>&1 || status=$?
