@@ -13,6 +13,12 @@ pub fn answer(edit day: Day, command: Command) -> Text? {
   claim if command is not :buy(_) { identical(day, old day) }
   claim if command is :buy(purchase) { identical(day, (old day).after(player, purchase)) }
 
+  // The crystal ball's guesses all agree with the player's notebook.
+  claim before pages.crystal_ball(outlook, _) {
+    outlook.days.size == 200
+      and every guess in outlook.days { strategy.agrees_with((old day).notebook(player), guess) }
+  }
+
   match command {
     :buy(purchase) => spend(edit day, purchase)
     :try_list(list) => pages.crystal_ball(players_outlook(day), [list])
