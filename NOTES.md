@@ -17,7 +17,8 @@ None.
 10. Classmates test shortened and reordered lists, and hand in one that they rate highest.
 11. Until my list is in, nothing that I'm told is the seed, or depends on a ranking that I haven't
     paid for.
-12. Every guess agrees with all that's in the guesser's notebook.
+12. Every guess agrees with all that's in the guesser's notebook: whoever's ranking she knows has that
+    ranking in it. What a ranking only hints at makes a guess likelier, and rules none out.
 
 ## Other rules
 The owner has settled these three readings of the spec.

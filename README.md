@@ -54,7 +54,7 @@ The guesses still leave some things out:
 - They have each classmate hand in her honest list, cut at random to three names or more. Real
   classmates reorder theirs, and cut them by their tempers and by what they've learned.
 - They allow only roughly for whom the classmates have fed.
-- They weigh a hint by a fitted formula that rules nothing out, so a few guesses have wishes that
+- They weigh a hint by a fitted formula that rules nothing out, so some guesses have wishes that
   couldn't have gone with a ranking that you know.
 
 ## What's proved
