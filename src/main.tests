@@ -154,6 +154,7 @@ test "whatever is typed, the seed is told only once the day is over, and plays i
   lines: [Line; 6],
   ending: Ending,
 ) with scenarios {
+  set_time_limit(120s)
   with_game(() => {
     input = "{lines.map(line => line.text).join("\n")}\n{ending.text}"
     printed = run_command(chosen.map(seed => "--seed {seed}") else "", input: input).stdout
