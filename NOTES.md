@@ -19,6 +19,10 @@ None.
     paid for.
 12. Every guess agrees with all that's in the guesser's notebook: whoever's ranking she knows has that
     ranking in it. What a ranking only hints at makes a guess likelier, and rules none out.
+13. Everyone has five treats for each day begun, less what she's spent, and never fewer than none.
+14. Everyone's standings are the sums of her days' scores.
+15. Until a term ends, nothing that I'm told is the seed, or depends on a later day's deal.
+16. Each day of a term keeps rules 1 to 12.
 
 ## Other rules
 The owner has settled these three readings of the spec.
@@ -31,7 +35,8 @@ The owner has settled these three readings of the spec.
 - **Animals are scored, but don't compete.** Only an apprentice can win the prize.
 
 The rest are the program's own.
-- A game is one day. A 1st to 6th true wish scores 10, 7, 5, 3, 2 or 1, and no partner scores 0.
+- A game is one day, unless `--days` asks for a term of 2 to 30.
+- A 1st to 6th true wish scores 10, 7, 5, 3, 2 or 1, and no partner scores 0.
 - A tie goes to the apprentice whose familiar scored more. If that's equal too, the place is shared.
 - Apprentices begin proposing in seat order, the player first, and animals trade up in seat order.
 - An animal that couldn't do better by leaving stays put, and nothing is printed for it.
@@ -51,9 +56,25 @@ The rest are the program's own.
 - The crystal ball's odds are the exact shares of its 200 guesses. A dash means none of them. The
   same notebook on the same seed gives the same odds.
 - Over many days, the ball's odds of going home alone average within 10 points of what happens, for
-  each way of spending treats in README.md's table. No single day's need be right.
+  each way of spending treats in README.md's table, on single days and over five-day terms. No single
+  day's need be right.
 - `try` and `submit` each answer within a second, whatever the notebook holds.
 - A list names at least one animal, and none twice. A line that can't be understood costs nothing.
-- `quit`, or the end of the input, ends the day with no matching and exit code 0. A bad option or
+- `quit`, or the end of the input, ends the game with no matching and exit code 0. A bad option or
   unreadable input exits with 2, and prints no seed.
 - A random day's seed is any number from 0 to 2^63 - 2, which is too many to search for a notebook.
+
+These are for a term. A single day has no `standings` or `next`.
+- Each morning deals every ranking anew, and empties the notebooks. Day 1 is the seed's single day.
+  A later deal depends only on the seed and the day's number, and nearby seeds share no days.
+- Each classmate asks her first wish. Briar and Dulcie feed it until they're first or can't pay. The
+  others feed it until they're second, if they can pay for the whole climb. On the last day each
+  feeds as Briar does, and then asks her other wishes, best first.
+- A classmate has one turn to spend, so she doesn't feed again if someone passes her.
+- Guesses allow for that spending, going by the treats in the standings. Nobody knows how the player
+  spends, so classmates guess at that as they do on a single day.
+- The standings are the last evening's, and never show today's spending. Most points leads, and
+  familiars' points break a tie. Equals share a place, in seat order.
+- The Golden Cauldron goes to all in first place after the last day, and to nobody if I leave early.
+- Between days, any line but `next` or `quit` only repeats the prompt, even `standings`. Those two are
+  read like other commands, so capitals and any words after them don't matter.
