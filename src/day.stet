@@ -1,9 +1,8 @@
 // The state of one Registration Day, up to the moment when the lists are handed in.
 import random { Rng }
 import ./cast { Animal, Apprentice, class_size, player, seats }
+import ./term { Term }
 import ./wishes { Notebook, Ranking, Wishes, move_up, moved_up, place }
-
-pub const allowance = 5
 
 pub type Subject = apprentice(Apprentice) | animal(Animal)
 
@@ -22,6 +21,8 @@ pub type Refusal = known_already | own_wishes | ask_first(Subject) | first_alrea
 
 // The seed isn't kept, since whoever has it can deal everyone's wishes again.
 pub type Day {
+  // The term as it stood last evening.
+  pub readonly term: Term,
   pub readonly wishes: Wishes,
   // Each apprentice's ranking as it was dealt, which is what the animals lean against.
   pub readonly first_wishes: [Ranking; class_size],
@@ -30,26 +31,54 @@ pub type Day {
   pub readonly purchases: [List<Purchase>; class_size],
 }
   // Nobody spends treats that they don't have.
-  claim every bought in @purchases { bought.sum(purchase => price(purchase)) <= allowance }
-
-pub fn Day.new(seed: Int) -> Day {
   claim every seat in 0..class_size {
-    result.purchases[seat].is_empty() and result.treats_left(seat) == 5
+    @purchases[seat].sum(purchase => price(purchase)) <= @term.morning_treats(seat)
+  }
+
+// Deals the term's next day.
+pub fn Day.new(seed: Int, term: Term = Term.new(1)) -> Day {
+  claim result.term == term
+  claim every seat in 0..class_size {
+    result.purchases[seat].is_empty() and result.treats_left(seat) == term.treats_kept(seat) + 5
   }
 
   claim result.first_wishes == result.wishes.apprentices
 
-  // The deal takes stream 0, so nobody's dice repeat it.
-  var rng = random.new(seed), dice = [rng; class_size]
-  for seat in seats { dice[seat] = random.stream(seed, 1 + seat) }
+  // Each day has a stream for its deal and one for everyone's dice, so none repeats another.
+  deal_stream = term.evenings.size * (1 + class_size)
+  var rng = random.stream(seed, deal_stream), dice = [rng; class_size]
+  for seat in seats { dice[seat] = random.stream(seed, deal_stream + 1 + seat) }
   dealt = wishes.deal(edit rng)
-  Day { wishes: dealt, first_wishes: dealt.apprentices, dice, purchases: [List(); class_size] }
+  Day {
+    term,
+    wishes: dealt,
+    first_wishes: dealt.apprentices,
+    dice,
+    purchases: [List(); class_size],
+  }
+}
+
+// Neither the earlier days' play nor the term's length changes a deal.
+pub proof fn deals_go_by_seed_and_number(seed: Int, term: Term, other_term: Term) {
+  require term.today() == other_term.today()
+
+  claim Day.new(seed, term).wishes == Day.new(seed, other_term).wishes
+}
+
+pub fn Day.treats_spent(self, apprentice: Apprentice) -> Int {
+  @purchases[apprentice].sum(purchase => price(purchase))
 }
 
 pub fn Day.treats_left(self, apprentice: Apprentice) -> Int {
-  claim 0 <= result <= allowance
+  // She has five for each day begun, less what she has spent on any of them.
+  claim result
+    == 5 * (@term.evenings.size + 1)
+      - @term.evenings.sum(evening => evening[apprentice].spent)
+      - @purchases[apprentice].sum(purchase => price(purchase))
 
-  allowance - @purchases[apprentice].sum(purchase => price(purchase))
+  claim 0 <= result <= @term.morning_treats(apprentice)
+
+  @term.morning_treats(apprentice) - @treats_spent(apprentice)
 }
 
 fn Day.knows(self, apprentice: Apprentice, subject: Subject) -> Bool {
@@ -108,6 +137,7 @@ pub fn Day.buy(edit self, buyer: Apprentice, purchase: Purchase) {
   }
 
   claim identical(@dice, old @dice) and @first_wishes == old @first_wishes
+  claim @term == old @term
 
   // Feeding moves the buyer up one place for that animal. Every other animal's ranking stays.
   claim every seat in 0..class_size {

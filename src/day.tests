@@ -1,3 +1,5 @@
+import ./term { allowance }
+
 // With seed 7, the player is 1st for Mittens and 6th for Pudding.
 const mittens: Animal = 0
 const soot: Animal = 1

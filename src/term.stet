@@ -1,0 +1,90 @@
+// What one day of a term hands on to the next: the points that were scored, and the treats that
+// were kept. Everyone knows all of it. A single day is a term whose length is 1.
+import ./cast { Apprentice, class_size }
+import ./day { Day }
+import ./registrar { Lists }
+import ./scores { Score }
+
+// The treats that everyone gets each morning.
+pub const allowance = 5
+
+pub type Length = Int where 1 <= it <= 30
+
+// How one apprentice's day went.
+pub data Outcome { score: Score, spent: Int }
+
+pub type Term {
+  pub readonly length: Length,
+  // Everyone's outcome, for each day that has been played.
+  pub readonly evenings: List<[Outcome; class_size]>,
+}
+  claim @evenings.size <= @length
+
+  // Nobody has borrowed.
+  claim every seat in 0..class_size {
+    @evenings.sum(evening => evening[seat].spent) <= 5 * @evenings.size
+  }
+
+pub fn Term.new(length: Length) -> Term {
+  claim result.length == length and result.evenings.is_empty()
+
+  Term { length, evenings: [] }
+}
+
+pub fn Term.is_single_day(self) -> Bool { @length == 1 }
+
+// The number of the day that follows the last evening, counting from 1.
+pub fn Term.today(self) -> Int { @evenings.size + 1 }
+
+pub fn Term.is_last_day(self) -> Bool { @today() == @length }
+
+pub fn Term.is_over(self) -> Bool { @evenings.size == @length }
+
+// What she had left on the last evening.
+pub fn Term.treats_kept(self, apprentice: Apprentice) -> Int {
+  claim result >= 0
+
+  allowance * @evenings.size - @evenings.sum(evening => evening[apprentice].spent)
+}
+
+pub fn Term.morning_treats(self, apprentice: Apprentice) -> Int {
+  @treats_kept(apprentice) + allowance
+}
+
+pub fn Term.total(self, apprentice: Apprentice) -> Score {
+  claim result.own == @evenings.sum(evening => evening[apprentice].score.own)
+  claim result.familiar == @evenings.sum(evening => evening[apprentice].score.familiar)
+
+  Score {
+    own: @evenings.sum(evening => evening[apprentice].score.own),
+    familiar: @evenings.sum(evening => evening[apprentice].score.familiar),
+  }
+}
+
+// The day's term, once these lists have been handed in and matched.
+pub fn Term.after(day: Day, lists: Lists) -> Term {
+  require not day.term.is_over()
+
+  // It gains one evening, with the scores that the day's true wishes give and all that was spent.
+  claim result.length == day.term.length
+  claim result.evenings.size == day.term.today() and day.term.evenings.is_prefix_of(result.evenings)
+  claim every seat in 0..class_size {
+    outcome = result.evenings[day.term.evenings.size][seat]
+    outcome.score == scores.score(day.wishes, registrar.register(lists).matching, seat)
+      and outcome.spent == day.treats_spent(seat)
+  }
+
+  // No treat is lost or gained overnight.
+  claim every seat in 0..class_size { result.treats_kept(seat) == day.treats_left(seat) }
+
+  matching = registrar.register(lists).matching
+  var evening = [Outcome { score: Score { own: 0, familiar: 0 }, spent: 0 }; class_size]
+  for seat in 0..class_size {
+    evening[seat] = Outcome {
+      score: scores.score(day.wishes, matching, seat),
+      spent: day.treats_spent(seat),
+    }
+  }
+
+  Term { length: day.term.length, evenings: day.term.evenings + [evening] }
+}
