@@ -2,9 +2,10 @@
 import random { Rng }
 import ./cast { Animal, Apprentice, class_size, classmates, player }
 import ./day { Day, Purchase, price }
+import ./habits { habit }
 import ./registrar { Lists }
 import ./strategy
-import ./wishes { Notebook, place }
+import ./wishes { Notebook, Ranking, place }
 
 // They spend their treats before the player does, so nothing that the player learns goes stale.
 pub fn spend_treats(edit day: Day) {
@@ -27,12 +28,28 @@ pub fn spend_treats(edit day: Day) {
   }
 }
 
-// She asks her two favorites, and feeds the one that's nearer to putting her first.
-// Any treats that are left go on asking the other animals.
 fn next_purchase(notebook: Notebook, classmate: Apprentice, treats: Int) -> Purchase? {
   claim result is not some(:tempt(_, _))
 
   ranking = notebook.apprentices[classmate] else panic("an apprentice knows her own wishes")
+  options = if notebook.term.is_single_day() {
+    single_day_options(notebook, classmate, ranking)
+  } else {
+    term_options(notebook, classmate, ranking, treats)
+  }
+
+  options.first_where(option => price(option) <= treats)
+}
+
+// She asks her two favorites, and feeds the one that's nearer to putting her first.
+// Any treats that are left go on asking the other animals.
+fn single_day_options(
+  notebook: Notebook,
+  classmate: Apprentice,
+  ranking: Ranking,
+) -> List<Purchase> {
+  claim every option in result { option is not :tempt(_, _) }
+
   var options = List<Purchase>()
   for animal in ranking[..2] {
     if notebook.animals[animal] is none { options.push(:ask(:animal(animal))) }
@@ -49,7 +66,30 @@ fn next_purchase(notebook: Notebook, classmate: Apprentice, treats: Int) -> Purc
     if notebook.animals[animal] is none { options.push(:ask(:animal(animal))) }
   }
 
-  options.first_where(option => price(option) <= treats)
+  options
+}
+
+// She asks her first wish, and feeds it as her habit is. She keeps the rest until the last day,
+// when it goes on asking the other animals.
+fn term_options(
+  notebook: Notebook,
+  classmate: Apprentice,
+  ranking: Ranking,
+  treats: Int,
+) -> List<Purchase> {
+  claim every option in result { option is not :tempt(_, _) }
+
+  // Until the last day, no treat goes on anything but her first wish.
+  claim notebook.term.is_last_day() or every option in result {
+    option == :ask(:animal(ranking[0])) or option == :feed(ranking[0])
+  }
+
+  favorite = ranking[0]
+  tastes = notebook.animals[favorite] else return [:ask(:animal(favorite))]
+  at = place(tastes, classmate)
+  if habit(classmate, notebook.term).climb(at, treats) < at { return [:feed(favorite)] }
+  if not notebook.term.is_last_day() { return [] }
+  ranking.filter(animal => notebook.animals[animal] is none).map(animal => :ask(:animal(animal)))
 }
 
 // How many points she'd give up to avoid going home alone. A short list holds the animals back for

@@ -1,3 +1,6 @@
+import ./helpers { idle_term, played_term }
+import ./term { Length }
+
 test "classmates' lists depend on neither the player's list nor secrets that they lack" {
   day = Day.new(7)
   var other_day = Day.new(7)
@@ -53,4 +56,34 @@ test "classmates do shorten and reorder their lists, Briar most boldly and Agnes
   expect shortened > 0 and reordered > 0
   expect classmates.max_by(seat => names_listed[seat]) == 1
   expect classmates.min_by(seat => names_listed[seat]) == 2
+}
+
+test "after day 1 of a term on seed 7, Agnes and Edith have 4 treats, and the others none" {
+  expect classmates.map(seat => played_term(7, 5, 1).treats_kept(seat)) == [4, 0, 0, 0, 4]
+}
+
+// Idle days leave everyone rich, so those terms reach the long climbs and the last day's asking.
+test "in a term, each classmate spends just as the rules say" (seed: Int, is_idle: Bool) {
+  (length, played): (Length, Int) = each((2, 0), (2, 1), (5, 2), (5, 3), (5, 4), (30, 29))
+  so_far = if is_idle { idle_term(seed, length, played) } else { played_term(seed, length, played) }
+  var day = Day.new(seed, so_far), model = Day.new(seed, so_far)
+  spend_treats(edit day)
+
+  is_last_day = played + 1 == length
+  for classmate in classmates {
+    wished = copy model.wishes.apprentices[classmate]
+    model.buy(classmate, :ask(:animal(wished[0])))
+    rivals_ahead = place(model.wishes.animals[wished[0]], classmate)
+    if is_last_day or cast.apprentice_names[classmate] is "Briar" | "Dulcie" {
+      for _ in 0..5 { model = model.after(classmate, :feed(wished[0])) }
+    } else if 2 * (rivals_ahead - 1) <= model.treats_left(classmate) {
+      for _ in 1..rivals_ahead { model.buy(classmate, :feed(wished[0])) }
+    }
+
+    if is_last_day {
+      for animal in wished[1..] { model = model.after(classmate, :ask(:animal(animal))) }
+    }
+  }
+
+  expect day.purchases == model.purchases and day.wishes == model.wishes
 }

@@ -195,7 +195,9 @@ pub fn Day.notebook(self, apprentice: Apprentice) -> Notebook {
     result.times_fed[seat] == @purchases[apprentice].count(purchase => purchase == :feed(seat))
   }
 
-  var notebook = Notebook {}
+  claim result.term == @term
+
+  var notebook = Notebook { term: @term }
   for seat in 0..class_size {
     if @knows(apprentice, :apprentice(seat)) {
       notebook.apprentices[seat] = @wishes.apprentices[seat]

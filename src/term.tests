@@ -1,17 +1,7 @@
 import ./cast { player, seats }
 import ./day { Purchase }
+import ./helpers { idle_term }
 import ./wishes
-
-// The term after some days on which nobody spent or lied.
-fn idle_term(seed: Int, length: Length, days_played: Int) -> Term {
-  var so_far = Term.new(length)
-  for _ in 0..days_played {
-    today = Day.new(seed, so_far)
-    so_far = Term.after(today, today.wishes.honest_lists())
-  }
-
-  so_far
-}
 
 test "saved treats can all be spent, and no more" {
   var today = Day.new(7, idle_term(7, 3, 1))

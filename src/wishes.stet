@@ -2,6 +2,7 @@
 import random { Rng }
 import ./cast { Animal, Apprentice, Seat, class_size, seats, species }
 import ./registrar { Lists }
+import ./term { Term }
 
 // Everyone on the other side, best first.
 pub type Ranking = List<Seat> where it.size == class_size and seats.all(seat => it.has(seat))
@@ -16,6 +17,8 @@ pub data Notebook {
   before_tempting: [Ranking?; class_size] = [none; class_size],
   // How often the notebook's owner has fed each animal. She isn't told who else has.
   times_fed: [Size; class_size] = [0; class_size],
+  // The term as it stood last evening, which everyone has seen in the standings.
+  term: Term = Term.new(1),
 }
 
 // The notebook as it would be if no apprentice had been tempted.

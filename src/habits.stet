@@ -1,0 +1,34 @@
+// How far each classmate feeds her first wish in a term. The rules tell everyone, so guesses go by
+// this too.
+import ./cast { Apprentice, Seat }
+import ./day { price }
+import ./term { Term }
+
+const briar: Apprentice = 2
+const dulcie: Apprentice = 4
+
+pub type Habit = spender | saver
+
+pub fn habit(classmate: Apprentice, term: Term) -> Habit {
+  if classmate == briar or classmate == dulcie or term.is_last_day() { :spender } else { :saver }
+}
+
+// The place that she feeds her way up to, with these treats. First place is 0.
+pub fn Habit.climb(self, from: Seat, treats: Int) -> Seat {
+  require treats >= 0
+
+  // She never drops, and never buys a place that she can't pay for.
+  claim result <= from and 2 * (from - result) <= treats
+
+  // A spender stops only when she's first or can't pay. A saver goes to second place or stays put.
+  claim if self == :spender { result == 0 or treats - 2 * (from - result) < 2 }
+  claim if self == :saver {
+    result == if from > 1 and 2 * (from - 1) <= treats { 1 } else { from }
+  }
+
+  highest = max(from - treats / price(:feed(0)), 0)
+  match self {
+    :spender => highest
+    :saver => if highest <= 1 { min(from, 1) } else { from }
+  }
+}

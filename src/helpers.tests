@@ -1,0 +1,27 @@
+// Terms for other tests to begin from.
+import ./classmates
+import ./day { Day }
+import ./term { Length, Term }
+
+// The term after some days on which nobody spent or lied.
+pub fn idle_term(seed: Int, length: Length, days_played: Int) -> Term {
+  var so_far = Term.new(length)
+  for _ in 0..days_played {
+    today = Day.new(seed, so_far)
+    so_far = Term.after(today, today.wishes.honest_lists())
+  }
+
+  so_far
+}
+
+// The term after some days on which the classmates spent as they do, and nobody lied.
+pub fn played_term(seed: Int, length: Length, days_played: Int) -> Term {
+  var so_far = Term.new(length)
+  for _ in 0..days_played {
+    var today = Day.new(seed, so_far)
+    classmates.spend_treats(edit today)
+    so_far = Term.after(today, today.wishes.honest_lists())
+  }
+
+  so_far
+}
