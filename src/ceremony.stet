@@ -4,6 +4,7 @@ import ./day { Day, Purchase }
 import ./registrar { Event, Lists, Matching, Register }
 import ./scores { Standing }
 import ./strategy { Outlook }
+import ./term { Term }
 import ./wishes { Ranking, Wishes, place }
 import ./words {
   animal_title, columns, list_animals, list_apprentices, ordinals, subject_name, whom,
@@ -130,7 +131,7 @@ fn scoreboard(wishes: Wishes, matching: Matching) -> Text {
     }
   }
 
-  lines.push("\n{prize_giving(scores.winners(wishes, matching))}")
+  lines.push("\n{prize_giving("Silver Broom", scores.winners(wishes, matching))}")
   lines.join("\n")
 }
 
@@ -143,9 +144,11 @@ fn score_row(wishes: Wishes, matching: Matching, standing: Standing) -> List<Tex
   ["{rank}.", name, animal_title(animal), wish, "{score.own}", "{score.familiar}"]
 }
 
-fn prize_giving(winners: [Apprentice]) -> Text {
+pub fn cauldron(term: Term) -> Text { prize_giving("Golden Cauldron", term.champions()) }
+
+fn prize_giving(trophy: Str, winners: [Apprentice]) -> Text {
   names = words.and_list(winners.map(winner => whom(winner)))
-  "The Silver Broom goes to {names}{if winners.has(player) { "!" } else { "." }}"
+  "The {trophy} goes to {names}{if winners.has(player) { "!" } else { "." }}"
 }
 
 // What the player's other lists would have brought, with everyone else's as they were.

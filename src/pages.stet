@@ -3,6 +3,7 @@ import unicode
 import ./cast { Animal, animal_names, apprentice_names, player, seats }
 import ./day { Purchase, Refusal, Subject }
 import ./strategy { Outlook }
+import ./term { Term }
 import ./wishes { Notebook, Ranking }
 import ./words { animal_title, columns, list_animals, list_apprentices, subject_name }
 
@@ -73,6 +74,23 @@ fn entry(notebook: Notebook, subject: Subject) -> Text {
   }
 
   known else "?"
+}
+
+// It's drawn from the evenings so far, so it can't show today's spending.
+pub fn standings(term: Term) -> Text {
+  var rows: List<List<Text>> = [["", "Apprentice", "Points", "Familiars' points", "Treats kept"]]
+  for row in term.standings() {
+    rows.push([
+      "{row.rank}.",
+      apprentice_names[row.apprentice],
+      "{row.score.own}",
+      "{row.score.familiar}",
+      "{term.treats_kept(row.apprentice)}",
+    ])
+  }
+
+  heading = "THE STANDINGS ({term.evenings.size} of {term.length} days played)"
+  "{heading}\n{columns(rows, [:left, :left, :right, :right, :right])}"
 }
 
 // The notebook is the one from after the purchase.

@@ -1,4 +1,5 @@
 import random
+import ./helpers { played_term }
 import ./registrar { Lists }
 import ./strategy
 
@@ -36,4 +37,17 @@ test "the crystal ball's odds are just the shares of its guesses, so they add up
     guesses = outcomes.count(outcome => outcome == familiar)
     expect odds[at] == 100.0 * F64(guesses) / F64(outcomes.size)
   }
+}
+
+test "the standings add up the days, and show what each apprentice kept" {
+  expect standings(played_term(7, 5, 2)) == """
+    THE STANDINGS (2 of 5 days played)
+          Apprentice  Points  Familiars' points  Treats kept
+      1.  Edith           17                 12            0
+      2.  Briar           13                 17            2
+      3.  Agnes           13                 12            2
+      4.  Cora            11                 14            4
+      5.  You              7                 17           10
+      6.  Dulcie           7                 10            0
+    """
 }

@@ -83,7 +83,25 @@ pub fn standings(wishes: Wishes, matching: Matching) -> List<Standing> {
 
   claim every at in 1..result.size { result[at - 1].rank <= result[at].rank }
 
-  all_scores = seats.map(apprentice => score(wishes, matching, apprentice))
+  ranked(seats.map(apprentice => score(wishes, matching, apprentice)))
+}
+
+// Places the apprentices by these scores, which are in seat order.
+pub fn ranked(all_scores: [Score]) -> List<Standing> {
+  require all_scores.size == class_size
+
+  claim result.size == class_size
+  claim every seat in 0..class_size {
+    any row in result { row.apprentice == seat }
+  }
+
+  claim every row in result { row.score == all_scores[row.apprentice] }
+  claim every row in result {
+    row.rank == 1 + result.count(rival => beats(rival.score, row.score))
+  }
+
+  claim every at in 1..result.size { result[at - 1].rank <= result[at].rank }
+
   rows = seats.map(apprentice => Standing {
     rank: rank_among(all_scores, all_scores[apprentice]),
     apprentice,
@@ -115,7 +133,20 @@ pub fn winners(wishes: Wishes, matching: Matching) -> List<Apprentice> {
     }
   }
 
-  rows = standings(wishes, matching)
+  leaders(seats.map(apprentice => score(wishes, matching, apprentice)))
+}
+
+// Those in first place by these scores, which are in seat order.
+pub fn leaders(all_scores: [Score]) -> List<Apprentice> {
+  require all_scores.size == class_size
+
+  claim not result.is_empty()
+  claim every seat in 0..class_size {
+    result.has(seat)
+      == every rival in 0..class_size { not beats(all_scores[rival], all_scores[seat]) }
+  }
+
+  rows = ranked(all_scores)
   prove every row in rows {
     (row.rank == 1) == every rival in rows { not beats(rival.score, row.score) }
   }

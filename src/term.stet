@@ -1,9 +1,9 @@
 // What one day of a term hands on to the next: the points that were scored, and the treats that
 // were kept. Everyone knows all of it. A single day is a term whose length is 1.
-import ./cast { Apprentice, class_size }
+import ./cast { Apprentice, class_size, seats }
 import ./day { Day }
 import ./registrar { Lists }
-import ./scores { Score }
+import ./scores { Score, Standing, beats }
 
 // The treats that everyone gets each morning.
 pub const allowance = 5
@@ -59,6 +59,37 @@ pub fn Term.total(self, apprentice: Apprentice) -> Score {
     own: @evenings.sum(evening => evening[apprentice].score.own),
     familiar: @evenings.sum(evening => evening[apprentice].score.familiar),
   }
+}
+
+pub fn Term.standings(self) -> List<Standing> {
+  // Each apprentice has one row, with her total.
+  claim result.size == class_size
+  claim every seat in 0..class_size {
+    any row in result { row.apprentice == seat }
+  }
+
+  claim every row in result { row.score == @total(row.apprentice) }
+
+  // Her place is one more than the number who beat her, and the best come first.
+  claim every row in result {
+    row.rank == 1 + result.count(rival => beats(rival.score, row.score))
+  }
+
+  claim every at in 1..result.size { result[at - 1].rank <= result[at].rank }
+
+  scores.ranked(seats.map(seat => @total(seat)))
+}
+
+// Those who win the Golden Cauldron, or share it.
+pub fn Term.champions(self) -> List<Apprentice> {
+  require @is_over()
+
+  claim not result.is_empty()
+  claim every seat in 0..class_size {
+    result.has(seat) == every rival in 0..class_size { not beats(@total(rival), @total(seat)) }
+  }
+
+  scores.leaders(seats.map(seat => @total(seat)))
 }
 
 // The day's term, once these lists have been handed in and matched.
