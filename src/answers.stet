@@ -27,8 +27,10 @@ pub fn answer(edit day: Day, command: Command) -> Text? {
       pages.crystal_ball(outlook, strategy.shortenings(outlook.ranking))
     }
     :look => pages.notebook_page(day.notebook(player))
-    :rules => pages.rules
-    :help => pages.help
+    :standings => pages.standings(day.term)
+    :next => "Hand in your list first."
+    :rules => pages.rules(day.term)
+    :help => pages.help(day.term)
     :submit(_) | :quit => none
   }
 }

@@ -1,3 +1,5 @@
+import ./classmates
+import ./helpers { played_term }
 import ./wishes { Notebook }
 
 test "the crystal ball goes by the rankings that were paid for, and no others" {
@@ -19,4 +21,13 @@ test "the crystal ball goes by the rankings that were paid for, and no others" {
   ]
   expect answer(edit day, :try_shortenings) == pages.crystal_ball(informed, lists)
   expect pages.crystal_ball(informed, lists) != pages.crystal_ball(blind, lists)
+}
+
+test "the standings are last evening's, whatever has been spent today" {
+  last_evening = played_term(7, 5, 2)
+  var day = Day.new(7, last_evening)
+  classmates.spend_treats(edit day)
+  day.buy(player, :ask(:animal(4)))
+  expect answer(edit day, :standings) == pages.standings(last_evening)
+  expect answer(edit day, :next) == "Hand in your list first."
 }

@@ -2,6 +2,7 @@
 import printf
 import ./cast { Animal, Apprentice, Seat, animal_names, apprentice_names, classmates, seats }
 import ./day { Purchase, Subject }
+import ./term { Term }
 import ./words { list_animals, list_apprentices }
 
 pub type Command =
@@ -10,6 +11,8 @@ pub type Command =
   | try_shortenings
   | submit(List<Animal>)
   | look
+  | standings
+  | next
   | rules
   | help
   | quit
@@ -37,7 +40,7 @@ pub fn Mistake.message(self) -> Text {
 fn quoted(word: Str) -> Text { "\"{printf.replace_control_chars(word)}\"" }
 
 // Case and commas don't matter. A blank line gives none.
-pub fn parse(line: Str) -> Command? {
+pub fn parse(line: Str, term: Term = Term.new(1)) -> Command? {
   plain = line.lower_ascii().replace(",", " ")
   typed = plain.words().list()
   verb = try typed.first()
@@ -58,6 +61,8 @@ pub fn parse(line: Str) -> Command? {
     "try" => if names.is_empty() { :try_shortenings } else { :try_list(parse_list(names)) }
     "submit" => :submit(parse_list(names))
     "look" => :look
+    "standings" if not term.is_single_day() => :standings
+    "next" if not term.is_single_day() => :next
     "rules" => :rules
     "help" | "?" => :help
     "quit" => :quit

@@ -36,3 +36,8 @@ test "no line can panic the parser, or get a control character echoed" (line: Te
     return
   }
 }
+
+test "only a term has standings and next" {
+  expect parse("standings", Term.new(2)) == :standings and parse("Next", Term.new(30)) == :next
+  expect parse(each("standings", "next"), Term.new(1)) fails Mistake.unknown_command(_)
+}

@@ -46,19 +46,17 @@ fn play(take day: Day) {
 
   // The classmates have had their one turn before the player is shown anything of the day.
   claim classmates.spend_treats.calls.size <= 1
-  claim before pages.notebook_page(_) { classmates.spend_treats returned _ }
+  claim before pages.morning(_) { classmates.spend_treats returned _ }
   claim never uses Day.buy except [classmates.spend_treats, answers.answer]
 
   classmates.spend_treats(edit day)
-  say(pages.welcome)
-  say(pages.notebook_page(day.notebook(player)))
-  say(pages.help)
+  say(pages.morning(day.notebook(player)))
 
   var input = io.stdin()
   loop {
     Console.print(pages.prompt(day.treats_left(player)))
     line = input.read_line() else break
-    parsed = commands.parse(line.utf8_lossy()) catch mistake {
+    parsed = commands.parse(line.utf8_lossy(), day.term) catch mistake {
       say(mistake.message())
       continue
     }

@@ -1,5 +1,6 @@
 // These tests run the real main on a simulated machine.
 import server/scenarios { run_command, start_command }
+import ./term { Term }
 
 fn with_game(scene: fn()) { scenarios.run(main, autostart: false, scene) }
 
@@ -92,7 +93,7 @@ test "before a list is in, only the opening, the prompts and the answers are pri
     var day = Day.new(7)
     classmates.spend_treats(edit day)
     var expected =
-      "{pages.welcome}\n\n{pages.notebook_page(day.notebook(player))}\n\n{pages.help}\n\n"
+      "{pages.welcome}\n\n{pages.notebook_page(day.notebook(player))}\n\n{pages.help(day.term)}\n\n"
     for line in lines {
       expected.add("{pages.prompt(day.treats_left(player))}\n")
       command = commands.parse(line) else panic("no line is blank")
@@ -294,7 +295,7 @@ test "a negative seed is played and told" with scenarios {
       Soot can be on your list only once.
 
       You have 5 treats. What now?
-      {pages.rules}
+      {pages.rules(Term.new(1))}
 
       You have 5 treats. What now?
       You slip away without handing in a list.

@@ -17,37 +17,78 @@ pub const welcome = """
   and you may go home alone.
   """
 
-pub const help = """
-  COMMANDS (a name's first letter will do)
-    ask Soot           1 treat   learn an animal's ranking, or a classmate's
-    feed Soot          2 treats  move up one place in an animal's ranking
-    tempt Agnes Wart   1 treat   move an animal up one place in a classmate's
-    try                free      see the odds of your honest list, at each length
-    try Soot Quill     free      see the odds of any list
-    submit Soot Quill            hand in this list, best first, and end the day
-    look, rules, help, quit
+// All that comes before a day's first prompt.
+pub fn morning(notebook: Notebook) -> Text {
+  term = notebook.term
+  var sections = List<Text>()
+  if term.today() == 1 { sections.push(welcome) }
+  if not term.is_single_day() {
+    if term.today() == 1 { sections.push(about_the_term(term)) }
+    sections.push("DAY {term.today()} OF {term.length}")
+  }
+
+  sections.push(notebook_page(notebook))
+  if term.today() == 1 { sections.push(help(term)) }
+  sections.join("\n\n")
+}
+
+fn about_the_term(term: Term) -> Text {
   """
+    THE TERM
+      There are {term.length} days, each with new wishes, and a Golden Cauldron for the most
+      points in all. Everyone gets 5 treats each morning, and keeps what she doesn't
+      spend. Type standings to see who leads.
+    """
+}
 
-pub const rules = """
-  THE RULES
-    Each apprentice proposes to the animals on her list, in order. An animal keeps
-    the best suitor so far, and whoever is refused or jilted asks her next animal.
-
-    Then the animals trade up. One jilts its owner whenever the proposals that
-    follow would bring it someone better, and stays put if they wouldn't. So an
-    apprentice with nobody left on her list is hard to get rid of.
-
-    Animals hand in their true rankings. They're contrary, and lean toward those
-    who want them least: cats most of all, then owls, and toads only a little.
-
-    You have to ask for a ranking before you can sway it. A swayed ranking is a
-    true wish. Treats that you don't spend are worth nothing.
-
-    Your classmates have spent their treats already. They'll test shortened and
-    reordered lists against what they know, and none of them will see yours.
-
-    Everyone scores by their true wishes. A tie goes to the happier familiar.
+pub fn help(term: Term) -> Text {
+  term_commands = if term.is_single_day() { "" } else { "standings, " }
   """
+    COMMANDS (a name's first letter will do)
+      ask Soot           1 treat   learn an animal's ranking, or a classmate's
+      feed Soot          2 treats  move up one place in an animal's ranking
+      tempt Agnes Wart   1 treat   move an animal up one place in a classmate's
+      try                free      see the odds of your honest list, at each length
+      try Soot Quill     free      see the odds of any list
+      submit Soot Quill            hand in this list, best first, and end the day
+      look, {term_commands}rules, help, quit
+    """
+}
+
+pub fn rules(term: Term) -> Text {
+  if term.is_single_day() { return rules_of_a_day("are worth nothing") }
+
+  """
+    {rules_of_a_day("keep until the term ends")}
+
+      In a term, each classmate asks her first wish. Briar and Dulcie feed it as far
+      as they can. The others save up until they can reach its second place. On the
+      last day, nobody saves.
+    """
+}
+
+fn rules_of_a_day(fate_of_leftovers: Str) -> Text {
+  """
+    THE RULES
+      Each apprentice proposes to the animals on her list, in order. An animal keeps
+      the best suitor so far, and whoever is refused or jilted asks her next animal.
+
+      Then the animals trade up. One jilts its owner whenever the proposals that
+      follow would bring it someone better, and stays put if they wouldn't. So an
+      apprentice with nobody left on her list is hard to get rid of.
+
+      Animals hand in their true rankings. They're contrary, and lean toward those
+      who want them least: cats most of all, then owls, and toads only a little.
+
+      You have to ask for a ranking before you can sway it. A swayed ranking is a
+      true wish. Treats that you don't spend {fate_of_leftovers}.
+
+      Your classmates have spent their treats already. They'll test shortened and
+      reordered lists against what they know, and none of them will see yours.
+
+      Everyone scores by their true wishes. A tie goes to the happier familiar.
+    """
+}
 
 pub fn prompt(treats_left: Int) -> Text {
   "You have {treats_left.with_noun("treat", "treats")}. What now?"

@@ -51,3 +51,8 @@ test "the standings add up the days, and show what each apprentice kept" {
       6.  Dulcie           7                 10            0
     """
 }
+
+test "a later morning has just its heading and the notebook" {
+  notebook = Notebook { term: played_term(7, 5, 1) }
+  expect morning(notebook) == "DAY 2 OF 5\n\n{notebook_page(notebook)}"
+}
