@@ -36,7 +36,7 @@ pub type Day {
   }
 
 // Deals the term's next day.
-pub fn Day.new(seed: Int, term: Term = Term.new(1)) -> Day {
+pub fn Day.new(seed: Int, take term: Term = Term.new(1)) -> Day {
   claim result.term == term
   claim every seat in 0..class_size {
     result.purchases[seat].is_empty() and result.treats_left(seat) == term.treats_kept(seat) + 5
