@@ -10,31 +10,39 @@ import sys
 from concurrent.futures import ThreadPoolExecutor
 
 CLASSMATES = ["Agnes", "Briar", "Cora", "Dulcie", "Edith"]
-FIRST, LAST = map(int, sys.argv[1:] or [0, 199])
-SEEDS = range(FIRST, LAST + 1)
 
 
-def play(seed, commands):
-    command = [os.environ["PROGRAM"], "--seed", str(seed)]
-    return subprocess.run(command, input="\n".join(commands), text=True, check=True,
-                          capture_output=True, timeout=60).stdout
+def listen(game):
+    """Returns all that's printed up to the next prompt, or the end."""
+    printed = ""
+    for line in game.stdout:
+        printed += line
+        if line.endswith("What now?\n") or line.startswith("Type next"):
+            break
+    return printed
 
 
-def tempting(seed):
+def tell(game, line):
+    print(line, file=game.stdin, flush=True)
+    return listen(game)
+
+
+def tempting(game, seed, wishes):
     """The player gives a classmate's fifth wish four pushes, and then lists nothing but that animal."""
     classmate = CLASSMATES[seed % len(CLASSMATES)]
-    ask = f"ask {classmate}"
-    animal = re.search(r"confides: (.*)\.", play(seed, [ask]))[1].split(", ")[4]
-    return [ask] + [f"tempt {classmate} {animal}"] * 4, [animal]
+    animal = re.search(r"confides: (.*)\.", tell(game, f"ask {classmate}"))[1].split(", ")[4]
+    for _ in range(4):
+        tell(game, f"tempt {classmate} {animal}")
+    return [animal]
 
 
 def asking(asked, listed, feeds=0):
     """The player asks some of her wishes, counted from 1, may feed them, and lists some."""
-    def plan(seed):
-        wishes = re.search(r"  You +(.*)", play(seed, []))[1].split(", ")
-        verbs = ["ask"] + ["feed"] * feeds
-        purchases = [f"{verb} {wishes[wish - 1]}" for wish in asked for verb in verbs]
-        return purchases, [wishes[wish - 1] for wish in listed]
+    def plan(game, seed, wishes):
+        for wish in asked:
+            for verb in ["ask"] + ["feed"] * feeds:
+                tell(game, f"{verb} {wishes[wish - 1]}")
+        return [wishes[wish - 1] for wish in listed]
     return plan
 
 
@@ -48,22 +56,36 @@ PLANS = {
 }
 
 
-def going_home_alone(plan, seed):
-    """Returns the percentage that the ball foretold, and 100 or 0 for whether it happened."""
-    purchases, animals = plan(seed)
-    names = " ".join(animals)
-    printed = play(seed, [*purchases, f"try {names}", f"submit {names}"])
-    odds_of_nobody = printed.split("THE CRYSTAL BALL")[1].splitlines()[2].split()[-2]
-    foretold = 0 if odds_of_nobody == "-" else float(odds_of_nobody.rstrip("%"))
-    return foretold, 100 if re.search(r"\d\. +You +nobody", printed) else 0
+def going_home_alone(plan, seed, length):
+    """Returns, for each day, the percentage that the ball foretold, and 100 or 0 for whether it happened."""
+    command = ["timeout", "60", os.environ["PROGRAM"], "--seed", str(seed), "--days", str(length)]
+    days = []
+    with subprocess.Popen(command, stdin=subprocess.PIPE, stdout=subprocess.PIPE, text=True) as game:
+        for day in range(length):
+            morning = tell(game, "next") if day else listen(game)
+            wishes = re.search(r"  You +(.*)", morning)[1].split(", ")
+            names = " ".join(plan(game, seed, wishes))
+            odds_of_nobody = tell(game, f"try {names}").splitlines()[2].split()[-2]
+            foretold = 0 if odds_of_nobody == "-" else float(odds_of_nobody.rstrip("%"))
+            evening = tell(game, f"submit {names}")
+            days.append((foretold, 100 if re.search(r"\d\. +You +nobody", evening) else 0))
+    assert game.returncode == 0
+    return days
 
 
-# Over 200 days, chance alone makes a difference of about 3 points.
-errors = []
-with ThreadPoolExecutor(os.cpu_count()) as pool:
-    for name, plan in PLANS.items():
-        days = pool.map(lambda seed: going_home_alone(plan, seed), SEEDS)
-        foretold, happened = (sum(column) / len(SEEDS) for column in zip(*days))
-        print(f"{name}: foretold {foretold:.0f}%, happened {happened:.0f}%")
-        errors.append(abs(foretold - happened))
-assert max(errors) < 10
+def check(default_seeds, length):
+    first, last = map(int, sys.argv[1:] or default_seeds)
+    errors = []
+    with ThreadPoolExecutor(os.cpu_count()) as pool:
+        for name, plan in PLANS.items():
+            days = sum(pool.map(lambda seed: going_home_alone(plan, seed, length), range(first, last + 1)), [])
+            foretold, happened = (sum(column) / len(days) for column in zip(*days))
+            print(f"{name}: foretold {foretold:.0f}%, happened {happened:.0f}%")
+            errors.append(abs(foretold - happened))
+
+    # Over 200 days, chance alone makes a difference of about 3 points.
+    assert max(errors) < 10
+
+
+if __name__ == "__main__":
+    check([0, 199], length=1)
