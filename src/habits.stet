@@ -1,6 +1,6 @@
 // How far each classmate feeds her first wish in a term. The rules tell everyone, so guesses go by
 // this too.
-import ./cast { Apprentice, Seat }
+import ./cast { Apprentice, Seat, player }
 import ./day { price }
 import ./term { Term }
 
@@ -31,4 +31,15 @@ pub fn Habit.climb(self, from: Seat, treats: Int) -> Seat {
     :spender => highest
     :saver => if highest <= 1 { min(from, 1) } else { from }
   }
+}
+
+// Nobody can tell how the player will spend. On a single day, a classmate may feed either favorite.
+pub fn is_predictable(apprentice: Apprentice, term: Term) -> Bool {
+  apprentice != player and not term.is_single_day()
+}
+
+// Where anyone can tell that she'll climb to today, from the treats that the standings show.
+pub fn foreseen_place(classmate: Apprentice, term: Term, from: Seat) -> Seat {
+  treats = term.morning_treats(classmate) - price(:ask(:animal(0)))
+  habit(classmate, term).climb(from, treats)
 }

@@ -1,10 +1,11 @@
 // Tests a list by running the registrar on days that agree with what an apprentice knows.
 import random { Rng }
-import ./cast { Animal, Apprentice, Seat, class_size, seats }
+import ./cast { Animal, Apprentice, Seat, class_size, classmates, seats }
+import ./habits { foreseen_place, is_predictable }
 import ./hints
 import ./registrar { Lists }
 import ./scores
-import ./wishes { Notebook, Ranking, move_up, place }
+import ./wishes { Notebook, Ranking, Wishes, move_up, place }
 
 const imagined_day_count = 200
 
@@ -31,15 +32,18 @@ pub fn imagine(notebook: Notebook, apprentice: Apprentice, dice: Rng) -> Outlook
   Outlook { apprentice, ranking, days }
 }
 
-// She expects each of the others to have fed one of her two favorites, and to shorten her list.
+// She expects each of the others to shorten her list, and to have fed one of her two favorites,
+// unless the rules say just how she feeds.
 fn imagine_day(notebook: Notebook, apprentice: Apprentice, edit rng: Rng) -> Lists {
   claim agrees_with(notebook, result)
 
   // The animals took their leanings, and the classmates fed them, before anyone was tempted.
   var guess = hints.guess_wishes(notebook.untempted(), apprentice, edit rng).imagine(edit rng)
+  feed_by_habit(edit guess, notebook, apprentice)
   for other in seats {
     fed = guess.apprentices[other][rng.below(2)]
     if other != apprentice
+        and not is_predictable(other, notebook.term)
         and notebook.animals[fed] is none
         and place(guess.animals[fed], other) > 0 {
       move_up(edit guess.animals[fed], other)
@@ -53,6 +57,24 @@ fn imagine_day(notebook: Notebook, apprentice: Apprentice, edit rng: Rng) -> Lis
   var lists = guess.honest_lists()
   for seat in seats { lists.apprentices[seat].truncate(rng.between(3, class_size)) }
   lists
+}
+
+// The classmates take their turns. A ranking that's in the notebook shows their feeding already.
+fn feed_by_habit(edit guess: Wishes, notebook: Notebook, guesser: Apprentice) {
+  claim every seat in 0..class_size {
+    if notebook.animals[seat] is not none { guess.animals[seat] == (old guess).animals[seat] }
+  }
+
+  for other in classmates {
+    fed = guess.apprentices[other][0]
+    if other != guesser and is_predictable(other, notebook.term) and notebook.animals[fed] is none {
+      from = place(guess.animals[fed], other)
+      for _ in foreseen_place(other, notebook.term, from)..from {
+        // allow(slow-guard): a ranking has only six names
+        move_up(edit guess.animals[fed], other)
+      }
+    }
+  }
 }
 
 // The familiar that this list would bring her on each of the days.

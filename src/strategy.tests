@@ -1,6 +1,7 @@
 import ./cast { player }
 import ./classmates
 import ./day { Day, Purchase }
+import ./helpers { idle_term, played_term }
 
 fn outlook_of(truth: wishes.Wishes) -> Outlook {
   Outlook { apprentice: 0, ranking: truth.apprentices[0], days: [truth.honest_lists()] }
@@ -141,4 +142,17 @@ test "the player's feeding changes none of her guesses at anyone else's list" (
     expect guess.apprentices == before.days[at].apprentices
     expect seats.all(seat => seat == fed or guess.animals[seat] == before.days[at].animals[seat])
   }
+}
+
+test "given the true deal, the guess at a term's feeding is just what the classmates do" (
+  seed: Int,
+  is_idle: Bool,
+) {
+  played = each(0..5)
+  var day =
+    Day.new(seed, if is_idle { idle_term(seed, 5, played) } else { played_term(seed, 5, played) })
+  var guess = copy day.wishes
+  classmates.spend_treats(edit day)
+  feed_by_habit(edit guess, day.notebook(player), player)
+  expect guess == day.wishes
 }
