@@ -2,6 +2,7 @@ import ./cast { player }
 import ./classmates
 import ./day { Day, Purchase }
 import ./helpers { idle_term, played_term }
+import ./term { Term }
 
 fn outlook_of(truth: wishes.Wishes) -> Outlook {
   Outlook { apprentice: 0, ranking: truth.apprentices[0], days: [truth.honest_lists()] }
@@ -79,7 +80,8 @@ test "tempting a classmate changes nobody's guesses at anyone else's list" (
   guesser: Apprentice,
   asked: Animal?,
 ) {
-  var day = Day.new(seed).after(player, :ask(:apprentice(tempted)))
+  term = each(Term.new(1), played_term(seed, 5, 2))
+  var day = Day.new(seed, term).after(player, :ask(:apprentice(tempted)))
   if asked is some(animal) { day = day.after(guesser, :ask(:animal(animal))) }
   before = imagine(day.notebook(guesser), guesser, day.dice[guesser])
   for animal in offers { day = day.after(player, :tempt(tempted, animal)) }
@@ -92,17 +94,20 @@ test "tempting a classmate changes nobody's guesses at anyone else's list" (
   }
 }
 
-// However an animal's ranking was learned or swayed, and whoever is guessing.
-test "whoever a known animal puts in each place wants it as often in the guesses as in truth" (
+// The largest share of days by which the guesses are out, over each known animal and each of its
+// places, about whether whoever is in that place has the animal among her first `wish_count`
+// wishes.
+fn worst_error(
+  term: Term,
   asked: Animal,
-  purchases: [Purchase; 4],
+  purchases: [Purchase],
   guesser: Apprentice,
-) {
-  set_time_limit(120s)
-  day_count = 4000
+  wish_count: Int,
+  day_count: Int,
+) -> F64 {
   var surplus = [[0; class_size]; class_size]
   for seed in 0..day_count {
-    var day = Day.new(seed)
+    var day = Day.new(seed, term)
     classmates.spend_treats(edit day)
     day = day.after(player, :ask(:animal(asked)))
     for purchase in purchases { day = day.after(player, purchase) }
@@ -114,16 +119,41 @@ test "whoever a known animal puts in each place wants it as often in the guesses
       for at, seat in ranking {
         // A classmate can't know whom the player has tempted.
         wishes = notebook.apprentices[seat] else day.first_wishes[seat]
-        if guess.apprentices[seat][..3].has(animal) { surplus[animal][at] += 1 }
-        if wishes[..3].has(animal) { surplus[animal][at] -= 1 }
+        if guess.apprentices[seat][..wish_count].has(animal) { surplus[animal][at] += 1 }
+        if wishes[..wish_count].has(animal) { surplus[animal][at] -= 1 }
       }
     }
   }
 
-  // The guesses are out by up to 6 days in 100, and chance adds about 1.
+  var worst = 0
   for by_place in surplus {
-    for days in by_place { expect days.abs() < day_count / 10 }
+    for days in by_place { worst = max(worst, days.abs()) }
   }
+
+  F64(worst) / F64(day_count)
+}
+
+// However an animal's ranking was learned or swayed, and whoever is guessing.
+test "whoever a known animal puts in each place wants it as often in the guesses as in truth" (
+  asked: Animal,
+  purchases: [Purchase; 4],
+  guesser: Apprentice,
+) {
+  set_time_limit(120s)
+
+  // The guesses are out by up to 6 days in 100, and chance adds about 1.
+  expect worst_error(Term.new(1), asked, purchases, guesser, 3, 4000) < 0.1
+}
+
+// In a term, a high place may have been bought, and then it's a sign of a first wish.
+test "in a term, whoever a known animal puts in each place wants it as often as she's guessed to" {
+  set_time_limit(120s)
+  term = each(Term.new(5), played_term(1, 5, 2), played_term(1, 5, 4), idle_term(1, 5, 2))
+  (guesser, asked): (Apprentice, Animal) = each((0, 0), (0, 2), (0, 4), (1, 0), (2, 2), (5, 4))
+  purchases: List<Purchase> = each([], [:feed(asked), :feed(asked)])
+
+  // The guesses are out by up to 8 days in 100, for a toad.
+  expect worst_error(term, asked, purchases, guesser, each(1, 3), 3000) < 0.1
 }
 
 test "the player's feeding changes none of her guesses at anyone else's list" (
@@ -131,7 +161,7 @@ test "the player's feeding changes none of her guesses at anyone else's list" (
   fed: Animal,
   is_fed_twice: Bool,
 ) {
-  var day = Day.new(seed)
+  var day = Day.new(seed, each(Term.new(1), played_term(seed, 5, 2)))
   classmates.spend_treats(edit day)
   day.buy(player, :ask(:animal(fed)))
   before = imagine(day.notebook(player), player, day.dice[player])
