@@ -32,6 +32,25 @@ for treats in 'ask m,ask s,ask q,ask v,ask p' 'ask m,feed m,feed m' 'ask s,feed 
   done
 done
 
+# So are they on the last day of a term, when everyone empties her purse.
+for seed in 1 2 3 4 5; do
+  echo 'submit m,next,ask m,ask s,ask q,ask v,ask p,ask w,try,submit m s' | tr , '\n' |
+    (ulimit -t 1; exec "$PROGRAM" --seed $seed --days 2) > out
+  expect_text 'THE CRYSTAL BALL (200 guesses'
+  expect_text 'The Golden Cauldron goes to'
+done
+
+# The longest term's 150 treats can all be saved for its last day, and spent one at a time.
+{
+  for day in $(seq 29); do printf 'submit m\nnext\n'; done
+  printf 'ask %s\n' m s q v p w a
+  for round in $(seq 60); do printf 'tempt a %s\n' m s q v p w; done
+  printf 'try\nsubmit m\n'
+} | (ulimit -t 30; exec "$PROGRAM" --seed 7 --days 30) > out
+expect_text 'You have 150 treats.'
+expect_text 'You have 0 treats.'
+expect_text 'The Golden Cauldron goes to'
+
 # Input that can't be read, such as a folder, ends the day with 2 and no matching.
 status=0
 "$PROGRAM" --seed 7 < . > out 2>&1 || status=$?

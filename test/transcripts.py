@@ -1,5 +1,5 @@
 #!/usr/bin/env python3
-"""Plays many days with the built program, and checks the rules against what it prints."""
+"""Plays many days and terms with the built program, and checks the rules against what it prints."""
 import itertools
 import os
 import random
@@ -13,8 +13,8 @@ ORDINALS = ["1st", "2nd", "3rd", "4th", "5th", "6th"]
 EVERY_LIST = [names for size in range(1, 7) for names in itertools.permutations(ANIMALS, size)]
 
 
-def play(seed, commands):
-    command = [os.environ["PROGRAM"], "--seed", str(seed)]
+def play(seed, commands, *options):
+    command = [os.environ["PROGRAM"], "--seed", str(seed), *options]
     return subprocess.run(command, input="\n".join(commands), text=True, check=True,
                           capture_output=True, timeout=60).stdout
 
@@ -89,7 +89,7 @@ def check_hindsight(printed, lists, ranking):
         points, familiar = outcome(names)
         return f"{familiar} ({points} point{'' if points == 1 else 's'})"
 
-    said = printed.split("IN HINDSIGHT\n")[1].split("\n\nTo play this again")[0].splitlines()
+    said = printed.split("IN HINDSIGHT\n")[1].split("\n\n")[0].splitlines()
     if lists["You"] != ranking:
         assert said.pop(0) == f"  Honesty would have brought you {prize(ranking)}."
     best = max(EVERY_LIST, key=outcome)
@@ -133,7 +133,54 @@ def check_day(printed):
     assert re.split(", | and ", winners) == [name for name in APPRENTICES if rank(name) == 1]
     check_notebook(printed, truth)
     check_hindsight(printed, lists, truth["You"])
-    return lists
+    return lists, {name: score(name) for name in APPRENTICES}
+
+
+def standings_table(heading, totals, treats):
+    def rank(name):
+        return 1 + sum(rival > totals[name] for rival in totals.values())
+
+    rows = [f"  {rank(name)}.  {name:10}  {totals[name][0]:6}  {totals[name][1]:17}  {treats[name]:11}\n"
+            for name in sorted(APPRENTICES, key=rank)]
+    return f"THE STANDINGS ({heading})\n      Apprentice  Points  Familiars' points  Treats kept\n{''.join(rows)}"
+
+
+def check_term(seed, length, days):
+    """Plays these days of a term, and returns the player's wishes and the classmates' lists on each."""
+    commands = [line for day in days for line in ["look", *day[:-1], "standings", "look", day[-1], "next"]]
+    printed = play(seed, commands[:-1], "--days", str(length))
+    totals, treats = dict.fromkeys(APPRENTICES, (0, 0)), dict.fromkeys(APPRENTICES, 0)
+    seen = []
+    for number, day in enumerate(re.split(rf"\nDAY \d+ OF {length}\n\n", printed)[1:], 1):
+        assert f"\nDAY {number} OF {length}\n\nYOUR NOTEBOOK" in printed
+        assert day.split("\n\n")[0].count("?") == 11
+        assert int(re.search(r"You have (\d+)", day)[1]) == treats["You"] + 5
+        assert standings_table(f"{number - 1} of {length} days played", totals, treats) in day
+
+        lists, scores = check_day(day)
+        for (name, *_), line in section(day, "THE TREATS", "THE LISTS"):
+            treats[name] += 5 - line.count("asked") - line.count("tempted") - 2 * line.count("fed")
+            totals[name] = (totals[name][0] + scores[name][0], totals[name][1] + scores[name][1])
+        assert min(treats.values()) >= 0
+        evening = standings_table(f"{number} of {length} days played", totals, treats)
+        ending = day.split(f".\n\n{evening}\n")[1]
+        assert number == len(days) or ending == f"Type next for day {number + 1}.\n"
+        seen.append((read_lists(day)[1]["You"], [lists[name] for name in APPRENTICES[1:]]))
+
+    *others, last = [name.replace("You", "you") for name in APPRENTICES if totals[name] == max(totals.values())]
+    champions = f"{', '.join(others)} and {last}" if others else last
+    farewell = (f"The Golden Cauldron goes to {champions}{'!' if 'you' in champions else '.'}" if len(days) == length
+                else f"Type next for day {len(days) + 1}.\nYou slip away before the term is over.")
+    assert len(seen) == len(days)
+    assert ending == f"{farewell}\n\nTo play this again, use --seed {seed} --days {length}.\n"
+    return seen
+
+
+def random_day():
+    """The player may save or splurge, and then hands in any list."""
+    animal, classmate = dice.choice(ANIMALS), dice.choice(APPRENTICES[1:])
+    splurge = [f"ask {animal}", *[f"feed {animal}"] * 5, f"ask {classmate}", *[f"tempt {classmate} {animal}"] * 5]
+    return dice.choice([[], [], splurge]) + ["submit " + " ".join(dice.sample(ANIMALS, dice.randint(1, 6)))]
 
 
 dice = random.Random(1)
@@ -146,7 +193,17 @@ for seed in [*range(40), -2**63, 2**63 - 1]:
         submitted = dice.sample(ANIMALS, dice.randint(1, 6))
         printed = play(seed, treats + ["look", "submit " + " ".join(submitted)])
         assert printed.endswith(f".\n\nTo play this again, use --seed {seed}.\n")
-        lists = check_day(printed)
+        lists, _ = check_day(printed)
         assert lists["You"] == submitted
         classmates_lists.append([lists[name] for name in APPRENTICES[1:]])
     assert classmates_lists[0] == classmates_lists[1]
+
+for seed, length in [(0, 2), (1, 2), (2, 3), (7, 5), (33, 5), (-2**63, 4), (2**63 - 1, 30)]:
+    print("seed", seed, "days", length)
+    days = [random_day() for _ in range(length)]
+    seen = check_term(seed, length, days)
+
+    # The classmates don't see the day's list, and neither play nor the term's length changes a deal.
+    assert check_term(seed, length, [days[0][:-1] + ["submit Wart"]]) == seen[:1]
+    other = check_term(seed, 6, [random_day() for _ in range(min(length, 5))])
+    assert [wishes for wishes, _ in other] == [wishes for wishes, _ in seen[:5]]
