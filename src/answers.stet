@@ -64,5 +64,10 @@ pub fn answers_keep_secrets(
 
   said = answer(edit day, command)
   other_said = answer(edit other_day, command)
+
+  // `look_alike` makes these calls, which can't panic. Making them here spares a long search for
+  // that.
+  _ = (day.notebook(player), other_day.notebook(player))
+  _ = (day.treats_left(player), other_day.treats_left(player))
   proof_only(said == other_said and look_alike(day, other_day, player))
 }

@@ -44,11 +44,15 @@ pub fn Day.new(seed: Int, take term: Term = Term.new(1)) -> Day {
 
   claim result.first_wishes == result.wishes.apprentices
 
-  // Each day has a stream for its deal and one for everyone's dice, so none repeats another.
-  deal_stream = term.evenings.size * (1 + class_size)
-  var rng = random.stream(seed, deal_stream), dice = [rng; class_size]
-  for seat in seats { dice[seat] = random.stream(seed, deal_stream + 1 + seat) }
-  dealt = wishes.deal(edit rng)
+  // Neither the earlier days' play nor the term's length changes a deal.
+  claim result.wishes == deal_day(seed, term.today())
+
+  dealt = deal_day(seed, term.today())
+  var dice = [random.new(seed); class_size]
+  for seat in seats {
+    dice[seat] = random.stream(seed, deal_stream(term.today()) + 1 + seat)
+  }
+
   Day {
     term,
     wishes: dealt,
@@ -58,12 +62,13 @@ pub fn Day.new(seed: Int, take term: Term = Term.new(1)) -> Day {
   }
 }
 
-// Neither the earlier days' play nor the term's length changes a deal.
-pub proof fn deals_go_by_seed_and_number(seed: Int, term: Term, other_term: Term) {
-  require term.today() == other_term.today()
-
-  claim Day.new(seed, term).wishes == Day.new(seed, other_term).wishes
+fn deal_day(seed: Int, day_number: Int) -> Wishes {
+  var rng = random.stream(seed, deal_stream(day_number))
+  wishes.deal(edit rng)
 }
+
+// Each day has a stream for its deal, and then one for everyone's dice, so none repeats another.
+fn deal_stream(day_number: Int) -> Int { (day_number - 1) * (1 + class_size) }
 
 pub fn Day.treats_spent(self, apprentice: Apprentice) -> Int {
   @purchases[apprentice].sum(purchase => price(purchase))
@@ -77,6 +82,7 @@ pub fn Day.treats_left(self, apprentice: Apprentice) -> Int {
       - @purchases[apprentice].sum(purchase => price(purchase))
 
   claim 0 <= result <= @term.morning_treats(apprentice)
+  claim never panics
 
   @term.morning_treats(apprentice) - @treats_spent(apprentice)
 }
@@ -196,6 +202,7 @@ pub fn Day.notebook(self, apprentice: Apprentice) -> Notebook {
   }
 
   claim result.term == @term
+  claim never panics
 
   var notebook = Notebook { term: @term }
   for seat in 0..class_size {
@@ -262,26 +269,28 @@ pub proof fn purchases_keep_secrets(
   // She knows the same rankings on both days, so both refuse alike, and they go on agreeing.
   prove day.refusal(buyer, purchase) == other_day.refusal(buyer, purchase)
 
-  next = day.after(buyer, purchase)
-  other_next = other_day.after(buyer, purchase)
-  prove every seat in 0..class_size {
-    next.knows(buyer, :animal(seat)) == other_next.knows(buyer, :animal(seat))
-      and next.knows(buyer, :apprentice(seat)) == other_next.knows(buyer, :apprentice(seat))
-  }
+  if day.after(buyer, purchase) returns next {
+    if other_day.after(buyer, purchase) returns other_next {
+      prove every seat in 0..class_size {
+        next.knows(buyer, :animal(seat)) == other_next.knows(buyer, :animal(seat))
+          and next.knows(buyer, :apprentice(seat)) == other_next.knows(buyer, :apprentice(seat))
+      }
 
-  prove every seat in 0..class_size {
-    if next.knows(buyer, :animal(seat)) {
-      next.wishes.animals[seat] == other_next.wishes.animals[seat]
+      prove every seat in 0..class_size {
+        if next.knows(buyer, :animal(seat)) {
+          next.wishes.animals[seat] == other_next.wishes.animals[seat]
+        }
+      }
+
+      prove every seat in 0..class_size {
+        if next.knows(buyer, :apprentice(seat)) {
+          next.wishes.apprentices[seat] == other_next.wishes.apprentices[seat]
+            and next.first_wishes[seat] == other_next.first_wishes[seat]
+        }
+      }
+
+      prove next.notebook(buyer).times_fed == other_next.notebook(buyer).times_fed
+      prove next.notebook(buyer) == other_next.notebook(buyer)
     }
   }
-
-  prove every seat in 0..class_size {
-    if next.knows(buyer, :apprentice(seat)) {
-      next.wishes.apprentices[seat] == other_next.wishes.apprentices[seat]
-        and next.first_wishes[seat] == other_next.first_wishes[seat]
-    }
-  }
-
-  prove next.notebook(buyer).times_fed == other_next.notebook(buyer).times_fed
-  prove next.notebook(buyer) == other_next.notebook(buyer)
 }

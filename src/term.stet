@@ -11,7 +11,7 @@ pub const allowance = 5
 pub type Length = Int where 1 <= it <= 30
 
 // How one apprentice's day went.
-pub data Outcome { score: Score, spent: Int }
+pub data Outcome { score: Score, spent: Size }
 
 pub type Term {
   pub readonly length: Length,
@@ -42,7 +42,7 @@ pub fn Term.is_over(self) -> Bool { @evenings.size == @length }
 
 // What she had left on the last evening.
 pub fn Term.treats_kept(self, apprentice: Apprentice) -> Int {
-  claim result >= 0
+  claim 0 <= result <= 5 * @evenings.size
 
   allowance * @evenings.size - @evenings.sum(evening => evening[apprentice].spent)
 }
