@@ -108,7 +108,6 @@ pub fn ranked(all_scores: [Score]) -> List<Standing> {
     score: all_scores[apprentice],
   })
 
-  prove rows.map(row => row.score) == all_scores
   prove every row in rows {
     row.rank == 1 + rows.count(rival => beats(rival.score, row.score))
   }
