@@ -51,12 +51,12 @@ The rest are the program's own.
 - A classmate tests her honest list, each way of moving one animal in it, and each of those cut
   short, on 200 imagined days. Agnes most dreads going home alone, and Briar least.
 - Guesses take the hint that a known animal's ranking gives about who wants it, in the crystal ball
-  and when classmates test their lists. The hint comes from the guesser's own notebook alone. She
-  allows for her own feeding, and isn't told of anyone else's.
+  and when classmates test their lists. The hint comes from the guesser's own notebook, and in a term
+  the standings. She allows for her own feeding, and isn't told of anyone else's.
 - The crystal ball's odds are the exact shares of its 200 guesses. A dash means none of them. The
   same notebook on the same seed gives the same odds.
 - Over many days, the ball's odds of going home alone average within 10 points of what happens, for
-  each way of spending treats in README.md's table, on single days and over five-day terms. No single
+  each way of spending treats in README.md's tables, on single days and over five-day terms. No single
   day's need be right.
 - `try` and `submit` each answer within a second, whatever the notebook holds.
 - A list names at least one animal, and none twice. A line that can't be understood costs nothing.

@@ -13,6 +13,7 @@ alone.
     stet build
     tmp/main             # a random day
     tmp/main --seed 7    # the same day each time
+    tmp/main --days 5    # a term of five days
 
 | Type | Treats | To |
 |-|-|-|
@@ -30,6 +31,18 @@ A name's first letter will do. On day 7, honesty gets you Wart, your third choic
 keeps Quill, your second:
 
     echo 'submit Pudding Quill' | tmp/main --seed 7
+
+## A term
+`--days N` plays a term of 2 to 30 days. Each morning deals new wishes, and gives everyone five treats
+on top of those that she kept. Each evening has the day's ceremony, and then the standings, which add
+up the points. Whoever leads after the last day wins the Golden Cauldron.
+
+`standings` shows the last evening's table for free, and `next` begins the next day. You can `quit` at
+any prompt, but then nobody gets the Cauldron. The seed isn't told until the term ends or you leave.
+
+The standings also show what everyone kept, and so how far she can climb. Each classmate asks her
+first wish. Briar and Dulcie feed it as far as they can. The others save until they can reach its
+second place. On the last day, nobody saves.
 
 ## How good the odds are
 The crystal ball's odds are estimates, and no single day's need be right. Animals lean toward those
@@ -50,14 +63,30 @@ On 2,000 other days, each row was within 3 points. Asking makes a day's odds sha
 little for choosing among the rows of `try`. On those days, following the best row earned
 5.5 points with nobody asked, and the same with five animals asked.
 
+In a term, the guesses allow for the classmates' feeding, going by the treats in the standings. These
+are the same odds over the 1,000 days of five-day terms on seeds 1 to 200, as
+`PROGRAM=tmp/main test/term_odds.py 1 200` measures them:
+
+| Each day, you | And list | The ball says | It happens |
+|-|-|-|-|
+| ask nobody | your third wish | 52% | 52% |
+| ask your third wish | that animal | 50% | 52% |
+| ask your first three wishes | the first two | 47% | 47% |
+| ask your first five wishes | the first three | 21% | 23% |
+| ask your third wish, and feed it twice | that animal | 20% | 21% |
+| tempt a classmate four times with her fifth wish | that animal | 76% | 76% |
+
 The guesses still leave some things out:
 - They have each classmate hand in her honest list, cut at random to three names or more. Real
   classmates reorder theirs, and cut them by their tempers and by what they've learned.
-- They allow only roughly for whom the classmates have fed.
+- On a single day, they allow only roughly for whom the classmates have fed.
+- Your classmates guess that you've fed one of your two favorites once, however much you've saved.
 - They weigh a hint by a fitted formula that rules nothing out, so some guesses have wishes that
   couldn't have gone with a ranking that you know.
 
 ## What's proved
+All of this holds for a single day, and for each day of a term.
+
 **The matching.** Whatever lists are handed in, it comes to an end, and:
 - No apprentice or animal has two partners.
 - No apprentice and animal both prefer each other to their matches, by those lists.
@@ -74,12 +103,14 @@ chose. Reading that line, and putting the record into words, are only tested.
 **Secrets.**
 - A notebook has its owner's wishes and the rankings that she paid for, and no others. If you've
   tempted one of those apprentices, it also remembers what she wished for before. It counts her
-  own feeding, and nobody else's.
+  own feeding, and nobody else's. It also has the scores and the spending of the term's earlier days.
 - A classmate's list depends only on who she is, her notebook and her dice, so not on your list or on
   a ranking that she hasn't paid for. Each purchase of hers goes by her notebook and her treats alone.
-- No answer to your commands depends on a ranking that you haven't paid for, be it the crystal ball,
-  a receipt or a refusal.
-- The line with the seed is printed only after the day has ended, and has the seed that dealt it.
+- No answer to your commands depends on a ranking of that day's that you haven't paid for, be it the
+  crystal ball, the standings, a receipt or a refusal.
+- A day is dealt only after the one before it has been scored, and its deal depends on nothing but
+  the seed and its number.
+- The line with the seed is printed only after the game has ended, and has the seed that dealt it.
 
 These proofs take the dice as given. The seed makes both the dice and the deal, and neither a classmate
 nor the code that plays the day is given it. That the dice don't foretell the deal is only tested, and they aren't made to resist code
@@ -93,8 +124,9 @@ way of moving one animal in it, and each of those cut short. How she rates a lis
 guesses at what she doesn't know, are only tested.
 
 **Treats.**
-- Everyone begins with five, and nobody spends more. A purchase costs its buyer its price and nobody
-  else anything, and a refused one changes nothing.
+- Everyone has five for each day begun, less what she's spent, and never fewer than none. None is lost
+  or gained overnight.
+- A purchase costs its buyer its price and nobody else anything, and a refused one changes nothing.
 - A purchase is refused only if you can't afford it, ask for a ranking that you have, sway your own
   or one that you lack, or sway a name that's already first.
 - Feeding or tempting swaps that name with the one above it, in that ranking. Nothing else in any
@@ -104,25 +136,32 @@ guesses at what she doesn't know, are only tested.
 **Scores.**
 - An apprentice's points, and her familiar's, go by their true wishes: 10, 7, 5, 3, 2 or 1, and 0
   for having no partner.
-- Each apprentice is in the standings once, placed by her points, with her familiar's breaking a tie.
-- The prize goes to just those whom nobody beats, and there's always at least one.
+- A term's standings are the sums of its days' scores, and each day is counted once.
+- Each apprentice is in the day's scores once, and in the term's standings once. She's placed by her
+  points, with her familiars' breaking a tie.
+- The Silver Broom and the Golden Cauldron each go to just those whom nobody beats, and there's always
+  at least one. The Cauldron is given only after the last day.
 
-The ceremony has those worked out from the day's true wishes and the registrar's matches. Printing
-them is only tested.
+The ceremony and the standings have those worked out from the day's true wishes and the registrar's
+matches. Printing them, and putting equals in seat order, are only tested.
 
 Apart from the matching coming to an end, these proofs are about runs that finish. None says that the
 program can't panic.
 
 ## What else is only tested
 - The printed notebook, lists, proposals, jiltings, scores, places and prize agree with each other
-  and keep the rules above. test/transcripts.py checks this on the built program, and needs python3.
+  and keep the rules above, and so do a term's treats, standings and Cauldron. test/transcripts.py
+  checks this on the built program, and needs python3.
 - Hindsight is right about what honesty would have brought, and no list beats the one that it names.
 - Tempting a classmate, or feeding an animal, changes none of your guesses at anyone else's list.
-- In each row of the table above, the ball is within 10 points over 200 days (test/odds.py). Whoever
-  a known animal puts in each place wants it about as often in anyone's guesses as in truth.
-- With a full or swayed notebook, a whole game takes under a second of work. It's about a tenth.
+- In each row of the tables above, the ball is within 10 points over 200 single days (test/odds.py),
+  and over 40 five-day terms (test/term_odds.py). Whoever a known animal puts in each place wants it
+  about as often in anyone's guesses as in truth.
+- With a full or swayed notebook, a whole day takes under a second of work. It's a tenth or two.
+- Day 1 of a term is the seed's single day, and terms on nearby seeds share no days.
 - A random day's seed is drawn from more than 10^15, and plays the same game again.
-- Classmates spend all their treats, and do hand in shortened and reordered lists.
+- Classmates spend all their treats on a single day, and spend as the rules say in a term. They do
+  hand in shortened and reordered lists.
 - The deal, the prices, the crystal ball's sums and the exit codes.
 
 That a ranking names all six of the other side is checked at run time.
