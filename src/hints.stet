@@ -1,6 +1,5 @@
 // Guesses at the apprentices' wishes from the animals' rankings that are in a notebook. Animals
 // lean toward those who want them least, so a ranking hints at who will propose to its holder.
-import arrays
 import random { Rng }
 import ./cast { Animal, Apprentice, Seat, class_size, classmates, seats, species }
 import ./habits { foreseen_place, is_predictable }
@@ -69,8 +68,9 @@ pub fn guess_wishes(notebook: Notebook, guesser: Apprentice, edit rng: Rng) -> N
 
   for other in classmates {
     if other != guesser and is_predictable(other, notebook.term) {
-      guess.climbs[other] =
-        arrays.map([0, 1, 2, 3, 4, 5], from => foreseen_place(other, notebook.term, from))
+      var climb: [Seat; class_size] = [0; class_size]
+      for from in seats { climb[from] = foreseen_place(other, notebook.term, from) }
+      guess.climbs[other] = climb
     }
   }
 
