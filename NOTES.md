@@ -1,7 +1,12 @@
 # Notes
 
 ## Open questions about the spec
-None.
+- **Should `undo` take back an `ask`?** The ticket says that it takes back my last purchase, but a
+  ranking can't be unseen. With the treat returned, `ask` and `undo` would show me all eleven rankings
+  for nothing, which breaks rule 11. So an `ask` is final, and `undo` stops at it. A wrong initial in an
+  `ask` still costs its treat.
+- **Should `undo` look past an `ask`,** to the feeding and tempting before it? It doesn't, since the
+  ticket names only the last purchase, and only free commands, mistakes and refusals as looked past.
 
 ## Rules that must always hold
 1. No apprentice or animal gets two partners.
@@ -22,7 +27,10 @@ None.
 13. Everyone has five treats for each day begun, less what she's spent, and never fewer than none.
 14. Everyone's standings are the sums of her days' scores.
 15. Until a term ends, nothing that I'm told is the seed, or depends on a later day's deal.
-16. Each day of a term keeps rules 1 to 12.
+16. Each day of a term keeps rules 1 to 12, 17 and 18.
+17. Once a purchase is taken back, the rankings, the crystal ball, the ceremony and the standings are
+    just as if I'd never made it.
+18. `undo` never returns more treats than I paid, and never touches a classmate's treats or purchases.
 
 ## Other rules
 The owner has settled these three readings of the spec.
@@ -48,6 +56,9 @@ The rest are the program's own.
 - A ranking that has been asked for stays up to date in the buyer's notebook, so a classmate may see
   the effect of the player's treats.
 - Asking twice, tempting yourself and swaying someone who is already first are refused.
+- `undo` takes back my last purchase of the day, if it's a `feed` or a `tempt`, and I may buy it again.
+  It looks past free commands, mistakes and refusals. When it takes nothing back, it says why in one
+  line and changes nothing. It's read like `look`. Classmates don't undo.
 - A classmate tests her honest list, each way of moving one animal in it, and each of those cut
   short, on 200 imagined days. Agnes most dreads going home alone, and Briar least.
 - Guesses take the hint that a known animal's ranking gives about who wants it, in the crystal ball
@@ -76,5 +87,5 @@ These are for a term. A single day has no `standings` or `next`.
 - The standings are the last evening's, and never show today's spending. Most points leads, and
   familiars' points break a tie. Equals share a place, in seat order.
 - The Golden Cauldron goes to all in first place after the last day, and to nobody if I leave early.
-- Between days, any line but `next` or `quit` only repeats the prompt, even `standings`. Those two are
-  read like other commands, so capitals and any words after them don't matter.
+- Between days, any line but `next` or `quit` only repeats the prompt, even `standings` or `undo`.
+  Those two are read like other commands, so capitals and any words after them don't matter.
