@@ -2,7 +2,7 @@
 import random { Rng }
 import ./cast { Animal, Apprentice, class_size, player, seats }
 import ./term { Term }
-import ./wishes { Notebook, Ranking, Wishes, move_up, moved_up, place }
+import ./wishes { Notebook, Ranking, Wishes, move_down, move_up, moved_up, place }
 
 pub type Subject = apprentice(Apprentice) | animal(Animal)
 
@@ -18,6 +18,8 @@ pub table price(purchase: Purchase) -> Int {
 }
 
 pub type Refusal = known_already | own_wishes | ask_first(Subject) | first_already | too_few_treats
+
+pub type UndoRefusal = nothing_bought | seen_already(Subject)
 
 // The seed isn't kept, since whoever has it can deal everyone's wishes again.
 pub type Day {
@@ -175,6 +177,37 @@ pub fn Day.buy(edit self, buyer: Apprentice, purchase: Purchase) {
     :feed(animal) => move_up(edit @wishes.animals[animal], buyer)
     :tempt(classmate, animal) => move_up(edit @wishes.apprentices[classmate], animal)
   }
+}
+
+// Takes back the player's last purchase, and returns it. The classmates spend before she does, so
+// nobody has swayed that ranking since. An ask is final, or every ranking would be free to see.
+pub fn Day.take_back(edit self) -> Purchase {
+  claim succeeds == ((old self).purchases[player].last() is some(:feed(_) | :tempt(_, _)))
+  claim if fails { identical(self, old self) }
+
+  // It comes off the end of her account, and she gets just its price.
+  claim if succeeds {
+    @purchases[player] + [result] == (old self).purchases[player]
+      and @treats_left(player) == (old self).treats_left(player) + price(result)
+  }
+
+  // Nobody else's treats or purchases change.
+  claim every seat in 0..class_size {
+    if seat != player {
+      @purchases[seat] == (old self).purchases[seat]
+        and @treats_left(seat) == (old self).treats_left(seat)
+    }
+  }
+
+  purchase = @purchases[player].last() else fail UndoRefusal.nothing_bought
+  match purchase {
+    :ask(subject) => fail UndoRefusal.seen_already(subject)
+    :feed(animal) => move_down(edit @wishes.animals[animal], player)
+    :tempt(classmate, animal) => move_down(edit @wishes.apprentices[classmate], animal)
+  }
+
+  _ = @purchases[player].pop()
+  purchase
 }
 
 // All that this apprentice knows.

@@ -1,3 +1,5 @@
+import ./classmates
+import ./helpers { played_term }
 import ./term { allowance }
 
 // With seed 7, the player is 1st for Mittens and 6th for Pudding.
@@ -38,6 +40,69 @@ test "a purchase that would do nothing, or give a secret away, is refused" {
   expect day.buy(player, :ask(:animal(mittens))) fails :known_already
   expect day.buy(player, :feed(mittens)) fails :first_already
   expect day.treats_left(player) == allowance - 1
+}
+
+test "purchases are taken back from the last, as far as the latest ask" {
+  var day = Day.new(7)
+  expect day.take_back() fails :nothing_bought
+  day.buy(player, :ask(:animal(pudding)))
+  day.buy(player, :feed(pudding))
+  day.buy(player, :ask(:apprentice(agnes)))
+  day.buy(player, :tempt(agnes, soot))
+  expect day.take_back() == :tempt(agnes, soot)
+  expect day.wishes.apprentices[agnes] == [0, 1, 3, 2, 5, 4] and day.treats_left(player) == 1
+  expect day.take_back() fails :seen_already(:apprentice(1))
+  expect day.wishes.animals[pudding] == [5, 2, 1, 3, 0, 4] and day.treats_left(player) == 1
+}
+
+test "a classmate's purchase is never taken back" {
+  var day = Day.new(7)
+  day.buy(agnes, :ask(:animal(pudding)))
+  day.buy(agnes, :feed(pudding))
+  expect day.take_back() fails :nothing_bought
+}
+
+// With few names, the steps often sway the same ranking.
+type FewSeats = Int where 0 <= it < 3
+type Step = ask_wart | feed(FewSeats) | tempt(FewSeats, Animal) | undo
+
+test "a day with undos is the day on which just the other purchases were made" (
+  seed: Int,
+  steps: List<Step>,
+) {
+  var morning = Day.new(seed, played_term(seed, 5, 3))
+  classmates.spend_treats(edit morning)
+
+  var day = copy morning
+  var kept: List<Purchase> = [:ask(:animal(mittens)), :ask(:animal(soot)), :ask(:apprentice(agnes))]
+  for purchase in kept { day.buy(player, purchase) }
+  for step in steps {
+    purchase: Purchase? = match step {
+      :ask_wart => :ask(:animal(5))
+      :feed(animal) => :feed(animal)
+      :tempt(classmate, animal) => :tempt(classmate, animal)
+      :undo => none
+    }
+
+    if purchase is some(wanted) {
+      day.buy(player, wanted) catch _ { continue }
+      kept.push(wanted)
+    } else if kept.last() is some(:ask(_)) {
+      expect day.take_back() fails :seen_already(_)
+    } else {
+      expect day.take_back() == kept.pop()
+    }
+
+    var model = copy morning
+    for bought in kept { model.buy(player, bought) }
+    expect day.wishes == model.wishes and day.purchases == model.purchases
+    expect seats.all(seat => look_the_same(day, model, seat))
+  }
+}
+
+fn look_the_same(day: Day, other_day: Day, seat: Apprentice) -> Bool {
+  day.notebook(seat) == other_day.notebook(seat)
+    and day.treats_left(seat) == other_day.treats_left(seat)
 }
 
 // A ranking is guessed by chance once in 720 times. Dice that repeated the deal would always do it.

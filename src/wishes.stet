@@ -57,6 +57,25 @@ pub fn move_up(edit ranking: Ranking, seat: Seat) {
   ranking.swap(at - 1, at)
 }
 
+// `seat` changes places with the one just below it, and nobody else moves.
+pub spec fn moved_down(ranking: [Seat], seat: Seat) -> [Seat] {
+  if ranking.find(seat) is some(at) and at + 1 < ranking.size {
+    ranking.with_item_at(at, ranking[at + 1]).with_item_at(at + 1, seat)
+  } else {
+    ranking
+  }
+}
+
+pub fn move_down(edit ranking: Ranking, seat: Seat) {
+  require place(ranking, seat) < class_size - 1
+  claim ranking == moved_down(old ranking, seat)
+
+  at = place(ranking, seat)
+
+  // allow(slow-guard): a ranking has only six names
+  ranking.swap(at, at + 1)
+}
+
 pub fn deal(edit rng: Rng) -> Wishes { Notebook {}.imagine(edit rng) }
 
 // Keeps the rankings that are known, and deals the others.
