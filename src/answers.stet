@@ -9,9 +9,10 @@ import ./strategy { Outlook }
 pub fn answer(edit day: Day, command: Command) -> Text? {
   claim (result is none) == (command is :submit(_) | :quit)
 
-  // Only a purchase changes anything, and it's made once, with the player's own treats.
-  claim if command is not :buy(_) { identical(day, old day) }
+  // Only a purchase or an undo changes anything, and it's made once, with the player's own treats.
+  claim if command is not (:buy(_) | :undo) { identical(day, old day) }
   claim if command is :buy(purchase) { identical(day, (old day).after(player, purchase)) }
+  claim if command is :undo { identical(day, (old day).after_undo()) }
 
   // The crystal ball's guesses all agree with the player's notebook.
   claim before pages.crystal_ball(outlook, _) {
@@ -21,6 +22,7 @@ pub fn answer(edit day: Day, command: Command) -> Text? {
 
   match command {
     :buy(purchase) => spend(edit day, purchase)
+    :undo => undo(edit day)
     :try_list(list) => pages.crystal_ball(players_outlook(day), [list])
     :try_shortenings => {
       outlook = players_outlook(day)
@@ -38,6 +40,11 @@ pub fn answer(edit day: Day, command: Command) -> Text? {
 fn spend(edit day: Day, purchase: Purchase) -> Text {
   day.buy(player, purchase) catch refusal { return pages.explain(refusal) }
   pages.receipt(day.notebook(player), purchase)
+}
+
+fn undo(edit day: Day) -> Text {
+  purchase = day.take_back() catch refusal { return pages.explain_undo(refusal) }
+  pages.refund(day.notebook(player), purchase)
 }
 
 fn players_outlook(day: Day) -> Outlook {

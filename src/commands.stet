@@ -7,6 +7,7 @@ import ./words { list_animals, list_apprentices }
 
 pub type Command =
   | buy(Purchase)
+  | undo
   | try_list(List<Animal>)
   | try_shortenings
   | submit(List<Animal>)
@@ -60,6 +61,7 @@ pub fn parse(line: Str, term: Term = Term.new(1)) -> Command? {
     }
     "try" => if names.is_empty() { :try_shortenings } else { :try_list(parse_list(names)) }
     "submit" => :submit(parse_list(names))
+    "undo" => :undo
     "look" => :look
     "standings" if not term.is_single_day() => :standings
     "next" if not term.is_single_day() => :next

@@ -37,6 +37,10 @@ test "no line can panic the parser, or get a control character echoed" (line: Te
   }
 }
 
+test "undo is read on a single day and in a term, whatever follows it" {
+  expect parse(each("undo", " UNDO that", "Undo, Quill"), Term.new(each(1, 2))) == :undo
+}
+
 test "only a term has standings and next" {
   expect parse("standings", Term.new(2)) == :standings and parse("Next", Term.new(30)) == :next
   expect parse(each("standings", "next"), Term.new(1)) fails Mistake.unknown_command(_)

@@ -17,6 +17,15 @@ pub table price(purchase: Purchase) -> Int {
   :tempt(_, _) => 1
 }
 
+// Whose ranking the purchase learns or sways.
+pub fn subject_of(purchase: Purchase) -> Subject {
+  match purchase {
+    :ask(subject) => subject
+    :feed(animal) => :animal(animal)
+    :tempt(classmate, _) => :apprentice(classmate)
+  }
+}
+
 pub type Refusal = known_already | own_wishes | ask_first(Subject) | first_already | too_few_treats
 
 pub type UndoRefusal = nothing_bought | seen_already(Subject)
@@ -257,6 +266,13 @@ pub fn Day.notebook(self, apprentice: Apprentice) -> Notebook {
 pub fn Day.after(self, buyer: Apprentice, purchase: Purchase) -> Day {
   var day = self
   day.buy(buyer, purchase) catch _ {}
+  day
+}
+
+// The day as it would be after an undo, or after its refusal.
+pub fn Day.after_undo(self) -> Day {
+  var day = self
+  _ = day.take_back() catch _ {}
   day
 }
 

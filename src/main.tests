@@ -87,7 +87,8 @@ test "before a list is in, only the opening, the prompts and the answers are pri
     with scenarios {
   with_game(() => {
     lines = [
-      "try", "ask p", "feed p", "ask a", "tempt a s", "feed w", "try p q", "look", "rules", "?",
+      "try", "undo", "ask p", "undo", "feed p", "undo", "feed p", "ask a", "tempt a s", "feed w",
+      "try p q", "look", "rules", "?",
     ]
     var day = Day.new(7)
     classmates.spend_treats(edit day)
@@ -134,6 +135,7 @@ table Line      | text: Str {
   ask_classmate | "ask a"
   feed          | "feed p"
   tempt         | "tempt a s"
+  undo          | "undo"
   try_honesty   | "try"
   try_list      | "try p q"
   look          | "look"
@@ -217,7 +219,7 @@ fn opening(wishes: Str) -> Text {
       try                free      see the odds of your honest list, at each length
       try Soot Quill     free      see the odds of any list
       submit Soot Quill            hand in this list, best first, and end the day
-      look, rules, help, quit
+      undo, look, rules, help, quit
     """
 }
 
@@ -618,5 +620,427 @@ test "whatever is typed, the seed is told only once the term is over, and plays 
     if "{seed}".size > 3 { expect not term_itself.contains("{seed}") }
     expect term_itself.contains("The Golden Cauldron goes to") == (ending == :submit)
     expect run_command("--seed {seed} --days 2", input: input).stdout == printed
+  })
+}
+
+test "undo takes back a feeding, and returns its treats" with scenarios {
+  with_game(() => {
+    run = run_command("--seed 7", input: "ask Quill\nfeed Quill\nundo\nlook\nquit\n")
+    expect run.exit_code == 0
+    expect run.stdout == """
+      {opening("Pudding, Quill, Wart, Soot, Vesper, Mittens")}
+
+      You have 5 treats. What now?
+      Quill takes the treat and confides: Edith, Briar, Agnes, Cora, You, Dulcie.
+
+      You have 4 treats. What now?
+      Quill warms to you: Edith, Briar, Agnes, You, Cora, Dulcie.
+
+      You have 2 treats. What now?
+      You take back 2 treats from Quill: Edith, Briar, Agnes, Cora, You, Dulcie.
+
+      You have 4 treats. What now?
+      YOUR NOTEBOOK (true wishes, best first)
+        You               Pudding, Quill, Wart, Soot, Vesper, Mittens
+        Agnes             ?
+        Briar             ?
+        Cora              ?
+        Dulcie            ?
+        Edith             ?
+        Mittens the cat   ?
+        Soot the cat      ?
+        Quill the owl     Edith, Briar, Agnes, Cora, You, Dulcie
+        Vesper the owl    ?
+        Pudding the toad  ?
+        Wart the toad     ?
+
+      You have 4 treats. What now?
+      You slip away without handing in a list.
+
+      To play this again, use --seed 7.
+
+      """
+  })
+}
+
+test "undo goes back one tempting at a time" with scenarios {
+  with_game(() => {
+    run = run_command(
+      "--seed 7",
+      input: "ask Agnes\ntempt Agnes Wart\ntempt Agnes Wart\ntempt Agnes Pudding\nundo\nlook\n"
+        + "undo\ntempt Agnes Soot\nundo\nundo\nquit\n",
+    )
+    expect run.exit_code == 0
+    expect run.stdout == """
+      {opening("Pudding, Quill, Wart, Soot, Vesper, Mittens")}
+
+      You have 5 treats. What now?
+      Agnes takes the treat and confides: Mittens, Soot, Vesper, Quill, Wart, Pudding.
+
+      You have 4 treats. What now?
+      Agnes warms to Wart: Mittens, Soot, Vesper, Wart, Quill, Pudding.
+
+      You have 3 treats. What now?
+      Agnes warms to Wart: Mittens, Soot, Wart, Vesper, Quill, Pudding.
+
+      You have 2 treats. What now?
+      Agnes warms to Pudding: Mittens, Soot, Wart, Vesper, Pudding, Quill.
+
+      You have 1 treat. What now?
+      You take back 1 treat from Agnes: Mittens, Soot, Wart, Vesper, Quill, Pudding.
+
+      You have 2 treats. What now?
+      YOUR NOTEBOOK (true wishes, best first)
+        You               Pudding, Quill, Wart, Soot, Vesper, Mittens
+        Agnes             Mittens, Soot, Wart, Vesper, Quill, Pudding
+        Briar             ?
+        Cora              ?
+        Dulcie            ?
+        Edith             ?
+        Mittens the cat   ?
+        Soot the cat      ?
+        Quill the owl     ?
+        Vesper the owl    ?
+        Pudding the toad  ?
+        Wart the toad     ?
+
+      You have 2 treats. What now?
+      You take back 1 treat from Agnes: Mittens, Soot, Vesper, Wart, Quill, Pudding.
+
+      You have 3 treats. What now?
+      Agnes warms to Soot: Soot, Mittens, Vesper, Wart, Quill, Pudding.
+
+      You have 2 treats. What now?
+      You take back 1 treat from Agnes: Mittens, Soot, Vesper, Wart, Quill, Pudding.
+
+      You have 3 treats. What now?
+      You take back 1 treat from Agnes: Mittens, Soot, Vesper, Quill, Wart, Pudding.
+
+      You have 4 treats. What now?
+      You slip away without handing in a list.
+
+      To play this again, use --seed 7.
+
+      """
+  })
+}
+
+test "undo says so when nothing has been bought" with scenarios {
+  with_game(() => {
+    run = run_command("--seed 918", input: "undo\nfeed Soot\nundo\nhelp\nquit\n")
+    expect run.exit_code == 0
+    expect run.stdout == """
+      {opening("Pudding, Soot, Mittens, Vesper, Quill, Wart")}
+
+      You have 5 treats. What now?
+      There's nothing to take back.
+
+      You have 5 treats. What now?
+      You can't sway a stranger. First ask Soot.
+
+      You have 5 treats. What now?
+      There's nothing to take back.
+
+      You have 5 treats. What now?
+      COMMANDS (a name's first letter will do)
+        ask Soot           1 treat   learn an animal's ranking, or a classmate's
+        feed Soot          2 treats  move up one place in an animal's ranking
+        tempt Agnes Wart   1 treat   move an animal up one place in a classmate's
+        try                free      see the odds of your honest list, at each length
+        try Soot Quill     free      see the odds of any list
+        submit Soot Quill            hand in this list, best first, and end the day
+        undo, look, rules, help, quit
+
+      You have 5 treats. What now?
+      You slip away without handing in a list.
+
+      To play this again, use --seed 918.
+
+      """
+  })
+}
+
+test "undo looks past mistakes and refusals, and the same thing can be bought again"
+    with scenarios {
+  with_game(() => {
+    run = run_command(
+      "--seed 7",
+      input: "ask Pudding\nfeed Pudding\nfeed Pudding\nfeed Pudding\nfede Pudding\n"
+        + "UNDO that\nfeed Pudding\nundo\nundo\nquit\n",
+    )
+    expect run.exit_code == 0
+    expect run.stdout == """
+      {opening("Pudding, Quill, Wart, Soot, Vesper, Mittens")}
+
+      You have 5 treats. What now?
+      Pudding takes the treat and confides: Edith, Briar, Agnes, Cora, Dulcie, You.
+
+      You have 4 treats. What now?
+      Pudding warms to you: Edith, Briar, Agnes, Cora, You, Dulcie.
+
+      You have 2 treats. What now?
+      Pudding warms to you: Edith, Briar, Agnes, You, Cora, Dulcie.
+
+      You have 0 treats. What now?
+      You don't have enough treats for that.
+
+      You have 0 treats. What now?
+      There's no command "fede". Type help to see them.
+
+      You have 0 treats. What now?
+      You take back 2 treats from Pudding: Edith, Briar, Agnes, Cora, You, Dulcie.
+
+      You have 2 treats. What now?
+      Pudding warms to you: Edith, Briar, Agnes, You, Cora, Dulcie.
+
+      You have 0 treats. What now?
+      You take back 2 treats from Pudding: Edith, Briar, Agnes, Cora, You, Dulcie.
+
+      You have 2 treats. What now?
+      You take back 2 treats from Pudding: Edith, Briar, Agnes, Cora, Dulcie, You.
+
+      You have 4 treats. What now?
+      You slip away without handing in a list.
+
+      To play this again, use --seed 7.
+
+      """
+  })
+}
+
+test "what was taken back isn't in the ceremony" with scenarios {
+  with_game(() => {
+    run = run_command(
+      "--seed 7",
+      input: "ask Pudding\nask Dulcie\ntempt Dulcie Soot\nfeed Pudding\nundo\nsubmit Pudding Quill\n",
+    )
+    expect run.exit_code == 0
+    expect run.stdout == """
+      {opening("Pudding, Quill, Wart, Soot, Vesper, Mittens")}
+
+      You have 5 treats. What now?
+      Pudding takes the treat and confides: Edith, Briar, Agnes, Cora, Dulcie, You.
+
+      You have 4 treats. What now?
+      Dulcie takes the treat and confides: Pudding, Soot, Quill, Mittens, Vesper, Wart.
+
+      You have 3 treats. What now?
+      Dulcie warms to Soot: Soot, Pudding, Quill, Mittens, Vesper, Wart.
+
+      You have 2 treats. What now?
+      Pudding warms to you: Edith, Briar, Agnes, Cora, You, Dulcie.
+
+      You have 0 treats. What now?
+      You take back 2 treats from Pudding: Edith, Briar, Agnes, Cora, Dulcie, You.
+
+      You have 2 treats. What now?
+      THE TREATS
+        You     asked Pudding, asked Dulcie, tempted Dulcie with Soot
+        Agnes   asked Mittens, asked Soot, fed Mittens, asked Vesper
+        Briar   asked Wart, asked Mittens, fed Mittens, asked Vesper
+        Cora    asked Mittens, asked Soot, fed Mittens, asked Quill
+        Dulcie  asked Pudding, asked Soot, fed Soot, asked Quill
+        Edith   asked Mittens, asked Soot, fed Soot, asked Wart
+
+      THE LISTS
+        You      Pudding, Quill (shortened)
+                   truly: Pudding, Quill, Wart, Soot, Vesper, Mittens
+        Agnes    Mittens, Soot, Vesper, Quill, Wart (shortened)
+                   truly: Mittens, Soot, Vesper, Quill, Wart, Pudding
+        Briar    Wart, Mittens, Vesper (shortened)
+                   truly: Wart, Mittens, Vesper, Pudding, Quill, Soot
+        Cora     Mittens, Soot, Quill, Pudding, Wart (shortened)
+                   truly: Mittens, Soot, Quill, Pudding, Wart, Vesper
+        Dulcie   Soot, Pudding, Quill, Mittens (shortened)
+                   truly: Soot, Pudding, Quill, Mittens, Vesper, Wart
+        Edith    Mittens, Soot, Wart, Quill (shortened)
+                   truly: Mittens, Soot, Wart, Quill, Vesper, Pudding
+        Mittens  You, Briar, Dulcie, Cora, Agnes, Edith
+        Soot     Briar, You, Edith, Dulcie, Agnes, Cora
+        Quill    Edith, Briar, Agnes, Cora, You, Dulcie
+        Vesper   Edith, Cora, Dulcie, You, Agnes, Briar
+        Pudding  Edith, Briar, Agnes, Cora, Dulcie, You
+        Wart     Cora, You, Edith, Dulcie, Agnes, Briar
+
+      THE PROPOSALS
+        You proposed to Pudding, who croaked yes.
+        Agnes proposed to Mittens, who purred yes.
+        Briar proposed to Wart, who croaked yes.
+        Cora proposed to Mittens, who purred yes and jilted Agnes.
+          Agnes proposed to Soot, who purred yes.
+        Dulcie proposed to Soot, who purred yes and jilted Agnes.
+          Agnes proposed to Vesper, who hooted yes.
+        Edith proposed to Mittens, who hissed no.
+          Edith proposed to Soot, who purred yes and jilted Dulcie.
+          Dulcie proposed to Pudding, who croaked yes and jilted you.
+          You proposed to Quill, who hooted yes.
+
+      No animal could trade up any further, so the matches stand.
+
+      THE SCORES
+            Apprentice  Familiar          True wish  Points  Familiar's points
+        1.  Cora        Mittens the cat   1st            10                  3
+        2.  Briar       Wart the toad     1st            10                  1
+        3.  Edith       Soot the cat      2nd             7                  5
+        4.  You         Quill the owl     2nd             7                  2
+        4.  Dulcie      Pudding the toad  2nd             7                  2
+        6.  Agnes       Vesper the owl    3rd             5                  2
+
+      The Silver Broom goes to Cora.
+
+      IN HINDSIGHT
+        Honesty would have brought you Wart (5 points).
+        No list would have earned you more than yours did.
+
+      To play this again, use --seed 7.
+
+      """
+  })
+}
+
+test "treats that were taken back are kept, and a day that's handed in is final" with scenarios {
+  with_game(() => {
+    run = run_command(
+      "--seed 7 --days 2",
+      input: "ask Quill\nfeed Quill\nfeed Quill\nundo\nsubmit Pudding Quill\n"
+        + "undo\nnext\nundo\nstandings\nquit\n",
+    )
+    expect run.exit_code == 0
+    expect run.stdout == """
+      {term_opening(2, "Pudding, Quill, Wart, Soot, Vesper, Mittens")}
+
+      You have 5 treats. What now?
+      Quill takes the treat and confides: Edith, Briar, Agnes, Cora, You, Dulcie.
+
+      You have 4 treats. What now?
+      Quill warms to you: Edith, Briar, Agnes, You, Cora, Dulcie.
+
+      You have 2 treats. What now?
+      Quill warms to you: Edith, Briar, You, Agnes, Cora, Dulcie.
+
+      You have 0 treats. What now?
+      You take back 2 treats from Quill: Edith, Briar, Agnes, You, Cora, Dulcie.
+
+      You have 2 treats. What now?
+      THE TREATS
+        You     asked Quill, fed Quill
+        Agnes   asked Mittens
+        Briar   asked Wart, fed Wart, fed Wart
+        Cora    asked Mittens, fed Mittens, fed Mittens
+        Dulcie  asked Pudding, fed Pudding, fed Pudding
+        Edith   asked Mittens
+
+      THE LISTS
+        You      Pudding, Quill (shortened)
+                   truly: Pudding, Quill, Wart, Soot, Vesper, Mittens
+        Agnes    Mittens, Soot, Vesper, Quill, Pudding (shortened)
+                   truly: Mittens, Soot, Vesper, Quill, Wart, Pudding
+        Briar    Wart, Mittens, Vesper, Pudding (shortened)
+                   truly: Wart, Mittens, Vesper, Pudding, Quill, Soot
+        Cora     Mittens, Soot, Quill, Pudding (shortened)
+                   truly: Mittens, Soot, Quill, Pudding, Wart, Vesper
+        Dulcie   Pudding, Soot, Quill, Wart, Mittens (shortened and reordered)
+                   truly: Pudding, Soot, Quill, Mittens, Vesper, Wart
+        Edith    Mittens, Soot, Wart, Quill, Vesper, Pudding (honest)
+        Mittens  You, Cora, Dulcie, Briar, Agnes, Edith
+        Soot     Briar, You, Edith, Dulcie, Agnes, Cora
+        Quill    Edith, Briar, Agnes, You, Cora, Dulcie
+        Vesper   Edith, Cora, Dulcie, You, Agnes, Briar
+        Pudding  Edith, Briar, Dulcie, Agnes, Cora, You
+        Wart     Cora, You, Edith, Briar, Dulcie, Agnes
+
+      THE PROPOSALS
+        You proposed to Pudding, who croaked yes.
+        Agnes proposed to Mittens, who purred yes.
+        Briar proposed to Wart, who croaked yes.
+        Cora proposed to Mittens, who purred yes and jilted Agnes.
+          Agnes proposed to Soot, who purred yes.
+        Dulcie proposed to Pudding, who croaked yes and jilted you.
+          You proposed to Quill, who hooted yes.
+        Edith proposed to Mittens, who hissed no.
+          Edith proposed to Soot, who purred yes and jilted Agnes.
+          Agnes proposed to Vesper, who hooted yes.
+
+      No animal could trade up any further, so the matches stand.
+
+      THE SCORES
+            Apprentice  Familiar          True wish  Points  Familiar's points
+        1.  Cora        Mittens the cat   1st            10                  7
+        2.  Dulcie      Pudding the toad  1st            10                  5
+        3.  Briar       Wart the toad     1st            10                  3
+        4.  Edith       Soot the cat      2nd             7                  5
+        5.  You         Quill the owl     2nd             7                  3
+        6.  Agnes       Vesper the owl    3rd             5                  2
+
+      The Silver Broom goes to Cora.
+
+      IN HINDSIGHT
+        Honesty would have brought you Quill (7 points).
+        No list would have earned you more than yours did.
+
+      THE STANDINGS (1 of 2 days played)
+            Apprentice  Points  Familiars' points  Treats kept
+        1.  Cora            10                  7            0
+        2.  Dulcie          10                  5            0
+        3.  Briar           10                  3            0
+        4.  Edith            7                  5            4
+        5.  You              7                  3            2
+        6.  Agnes            5                  2            4
+
+      Type next for day 2.
+      Type next for day 2.
+
+      DAY 2 OF 2
+
+      YOUR NOTEBOOK (true wishes, best first)
+        You               Vesper, Wart, Soot, Quill, Mittens, Pudding
+        Agnes             ?
+        Briar             ?
+        Cora              ?
+        Dulcie            ?
+        Edith             ?
+        Mittens the cat   ?
+        Soot the cat      ?
+        Quill the owl     ?
+        Vesper the owl    ?
+        Pudding the toad  ?
+        Wart the toad     ?
+
+      You have 7 treats. What now?
+      There's nothing to take back.
+
+      You have 7 treats. What now?
+      THE STANDINGS (1 of 2 days played)
+            Apprentice  Points  Familiars' points  Treats kept
+        1.  Cora            10                  7            0
+        2.  Dulcie          10                  5            0
+        3.  Briar           10                  3            0
+        4.  Edith            7                  5            4
+        5.  You              7                  3            2
+        6.  Agnes            5                  2            4
+
+      You have 7 treats. What now?
+      You slip away before the term is over.
+
+      To play this again, use --seed 7 --days 2.
+
+      """
+  })
+}
+
+// Otherwise five treats would show every ranking, and none would be paid for.
+test "an ask can't be taken back, and undo doesn't look past it" with scenarios {
+  with_game(() => {
+    (before, name) = each(
+      ("ask q\n", "Quill"),
+      ("ask q\nfeed q\nundo\n", "Quill"),
+      ("ask q\nfeed q\nask a\n", "Agnes"),
+    )
+    refusal = "You can't take back asking {name}, since you've seen the ranking."
+    printed = transcript("{before}undo\nundo\nlook\nsubmit q\n")
+
+    // A blank line only repeats the prompt.
+    expect printed.count(refusal) == 2
+    expect printed.replace("{refusal}\n\n", "") == transcript("{before}\n\nlook\nsubmit q\n")
   })
 }

@@ -1,7 +1,7 @@
 // What the player reads before handing in a list.
 import unicode
 import ./cast { Animal, animal_names, apprentice_names, player, seats }
-import ./day { Purchase, Refusal, Subject }
+import ./day { Purchase, Refusal, Subject, UndoRefusal, price, subject_of }
 import ./strategy { Outlook }
 import ./term { Term }
 import ./wishes { Notebook, Ranking }
@@ -51,7 +51,7 @@ pub fn help(term: Term) -> Text {
       try                free      see the odds of your honest list, at each length
       try Soot Quill     free      see the odds of any list
       submit Soot Quill            hand in this list, best first, and end the day
-      look, {term_commands}rules, help, quit
+      undo, look, {term_commands}rules, help, quit
     """
 }
 
@@ -90,9 +90,9 @@ fn rules_of_a_day(fate_of_leftovers: Str) -> Text {
     """
 }
 
-pub fn prompt(treats_left: Int) -> Text {
-  "You have {treats_left.with_noun("treat", "treats")}. What now?"
-}
+pub fn prompt(treats_left: Int) -> Text { "You have {treats(treats_left)}. What now?" }
+
+fn treats(count: Int) -> Text { count.with_noun("treat", "treats") }
 
 // It's drawn from the notebook alone, so it can't give away what the player hasn't learned.
 pub fn notebook_page(notebook: Notebook) -> Text {
@@ -154,6 +154,21 @@ pub fn explain(refusal: Refusal) -> Text {
     :ask_first(subject) => "You can't sway a stranger. First ask {subject_name(subject)}."
     :first_already => "There's no higher place than first, so you keep your treats."
     :too_few_treats => "You don't have enough treats for that."
+  }
+}
+
+// The notebook is the one from after the purchase was taken back.
+pub fn refund(notebook: Notebook, purchase: Purchase) -> Text {
+  subject = subject_of(purchase)
+  ranking = entry(notebook, subject)
+  "You take back {treats(price(purchase))} from {subject_name(subject)}: {ranking}."
+}
+
+pub fn explain_undo(refusal: UndoRefusal) -> Text {
+  match refusal {
+    :nothing_bought => "There's nothing to take back."
+    :seen_already(subject) =>
+      "You can't take back asking {subject_name(subject)}, since you've seen the ranking."
   }
 }
 
