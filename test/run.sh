@@ -41,15 +41,22 @@ for seed in 1 2 3 4 5; do
 done
 
 # The longest term's 150 treats can all be saved for its last day, and spent one at a time.
-{
+save_and_splurge() {
   for day in $(seq 29); do printf 'submit m\nnext\n'; done
   printf 'ask %s\n' m s q v p w a
   for round in $(seq 60); do printf 'tempt a %s\n' m s q v p w; done
-  printf 'try\nsubmit m\n'
-} | (ulimit -t 30; exec "$PROGRAM" --seed 7 --days 30) > out
+}
+{ save_and_splurge; printf 'try\nsubmit m\n'; } |
+  (ulimit -t 30; exec "$PROGRAM" --seed 7 --days 30) > out
 expect_text 'You have 150 treats.'
 expect_text 'You have 0 treats.'
 expect_text 'The Golden Cauldron goes to'
+
+# All but the seven that went on asking can be taken back, and no more.
+{ save_and_splurge; yes undo | head -n 200; } |
+  (ulimit -t 30; exec "$PROGRAM" --seed 7 --days 30) > out
+[ "$(grep -c '^You take back 1 treat' out)" = 143 ] || { echo "expected 143 refunds"; exit 1; }
+tail -n 4 out | grep -qF 'You have 143 treats.' || { echo "expected to end with 143 treats"; exit 1; }
 
 # Input that can't be read, such as a folder, ends the day with 2 and no matching.
 status=0

@@ -183,6 +183,34 @@ def random_day():
     return dice.choice([[], [], splurge]) + ["submit " + " ".join(dice.sample(ANIMALS, dice.randint(1, 6)))]
 
 
+def check_undo(seed, length):
+    """The player undoes every slip, and the rest is printed just as in the game without them.
+    Returns the number of slips."""
+    def answers(commands):
+        return play(seed, commands, "--days", str(length)).split("What now?\n")
+
+    plain, slipping = [], []
+    for _ in range(length):
+        animal, classmate = dice.choice(ANIMALS), dice.choice(APPRENTICES[1:])
+        asks = [f"ask {animal}", f"ask {classmate}"]
+        sways = [f"feed {animal}", *[f"tempt {classmate} {name}" for name in dice.sample(ANIMALS, 2)]]
+        ending = [dice.choice(sways), "look", "try", "submit " + " ".join(dice.sample(ANIMALS, 3)), "next"]
+
+        # A refused slip leaves an undo over, which the ask stops.
+        plain += [*asks, "help", "help", *ending]
+        slipping += [*asks, "help", *dice.choices(sways, k=4), *["undo"] * 4, "help", *ending]
+
+    kept, slips, is_slipping = [], [], False
+    for answer in answers(slipping):
+        if answer.startswith("COMMANDS"):
+            is_slipping = not is_slipping
+            kept.append(answer)
+        else:
+            (slips if is_slipping else kept).append(answer)
+    assert kept == answers(plain)
+    return sum(answer.startswith("You take back") for answer in slips)
+
+
 dice = random.Random(1)
 for seed in [*range(40), -2**63, 2**63 - 1]:
     print("seed", seed)
@@ -207,3 +235,7 @@ for seed, length in [(0, 2), (1, 2), (2, 3), (7, 5), (33, 5), (-2**63, 4), (2**6
     assert check_term(seed, length, [days[0][:-1] + ["submit Wart"]]) == seen[:1]
     other = check_term(seed, 6, [random_day() for _ in range(min(length, 5))])
     assert [wishes for wishes, _ in other] == [wishes for wishes, _ in seen[:5]]
+
+for seed, length in [(0, 1), (1, 1), (7, 1), (918, 1), (2, 2), (33, 5)]:
+    print("seed", seed, "days", length, "with slips")
+    assert check_undo(seed, length) > 0
