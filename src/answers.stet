@@ -1,7 +1,9 @@
 // What the player is told for each command, up to the one that ends the day.
-import ./cast { player }
+import ./cast { class_size, player }
 import ./commands { Command }
-import ./day { Day, Purchase, buys_a_difference, look_alike, purchases_keep_secrets }
+import ./day {
+  Day, Purchase, Subject, buys_a_difference, look_alike, purchases_keep_secrets, undos_keep_secrets,
+}
 import ./pages
 import ./strategy { Outlook }
 
@@ -13,6 +15,17 @@ pub fn answer(edit day: Day, command: Command) -> Text? {
   claim if command is not (:buy(_) | :undo) { identical(day, old day) }
   claim if command is :buy(purchase) { identical(day, (old day).after(player, purchase)) }
   claim if command is :undo { identical(day, (old day).after_undo()) }
+
+  // A ranking that the player has seen stays paid for.
+  claim every subject: Subject {
+    if (old day).purchases[player].has(:ask(subject)) { day.purchases[player].has(:ask(subject)) }
+  }
+
+  // No command reaches a classmate's treats or purchases.
+  claim every seat in 1..class_size {
+    day.purchases[seat] == (old day).purchases[seat]
+      and day.treats_left(seat) == (old day).treats_left(seat)
+  }
 
   // The crystal ball's guesses all agree with the player's notebook.
   claim before pages.crystal_ball(outlook, _) {
@@ -63,10 +76,18 @@ pub fn answers_keep_secrets(
     not buys_a_difference(day, other_day, player, purchase)
   }
 
+  // An undo also goes by the order of her own purchases, which she knows.
+  proved require if command is :undo { day.purchases[player] == other_day.purchases[player] }
+
   claim result
 
+  spec bought_alike = day.purchases[player] == other_day.purchases[player]
   if command is :buy(purchase) {
     proof purchases_keep_secrets(day, other_day, player, purchase)
+  }
+
+  if command is :undo {
+    proof undos_keep_secrets(day, other_day)
   }
 
   said = answer(edit day, command)
@@ -76,5 +97,9 @@ pub fn answers_keep_secrets(
   // that.
   _ = (day.notebook(player), other_day.notebook(player))
   _ = (day.treats_left(player), other_day.treats_left(player))
-  proof_only(said == other_said and look_alike(day, other_day, player))
+  proof_only(
+    said == other_said
+      and look_alike(day, other_day, player)
+      and if bought_alike { day.purchases[player] == other_day.purchases[player] }
+  )
 }

@@ -2,7 +2,7 @@
 import random { Rng }
 import ./cast { Animal, Apprentice, class_size, player, seats }
 import ./term { Term }
-import ./wishes { Notebook, Ranking, Wishes, move_down, move_up, moved_up, place }
+import ./wishes { Notebook, Ranking, Wishes, move_down, move_up, moved_down, moved_up, place }
 
 pub type Subject = apprentice(Apprentice) | animal(Animal)
 
@@ -208,10 +208,34 @@ pub fn Day.take_back(edit self) -> Purchase {
     }
   }
 
+  claim identical(@dice, old @dice) and @first_wishes == old @first_wishes
+  claim @term == old @term
+
+  // The name that was swayed moves down one place. Every other ranking stays.
+  claim every seat in 0..class_size {
+    (before, after) = ((old self).wishes.animals[seat], @wishes.animals[seat])
+    if succeeds and result is :feed(animal) and animal == seat {
+      after == moved_down(before, player)
+    } else {
+      after == before
+    }
+  }
+
+  claim every seat in 0..class_size {
+    (before, after) = ((old self).wishes.apprentices[seat], @wishes.apprentices[seat])
+    if succeeds and result is :tempt(classmate, animal) and classmate == seat {
+      after == moved_down(before, animal)
+    } else {
+      after == before
+    }
+  }
+
   purchase = @purchases[player].last() else fail UndoRefusal.nothing_bought
   match purchase {
     :ask(subject) => fail UndoRefusal.seen_already(subject)
+    // allow(slow-guard): a ranking has only six names
     :feed(animal) => move_down(edit @wishes.animals[animal], player)
+    // allow(slow-guard): a ranking has only six names
     :tempt(classmate, animal) => move_down(edit @wishes.apprentices[classmate], animal)
   }
 
@@ -274,6 +298,32 @@ pub fn Day.after_undo(self) -> Day {
   var day = self
   _ = day.take_back() catch _ {}
   day
+}
+
+// An undo gives back the very day that was there before, so whatever is worked out from a day is as
+// if the purchase had never been made. Another undo then takes back the one before it.
+pub proof fn undo_leaves_no_trace(day: Day, purchase: Purchase) {
+  require purchase is not :ask(_) and day.refusal(player, purchase) is none
+
+  claim identical(day.after(player, purchase).after_undo(), day)
+
+  match purchase {
+    :ask(_) => {}
+    :feed(animal) => wishes.down_undoes_up(day.wishes.animals[animal], player)
+    :tempt(classmate, animal) => wishes.down_undoes_up(day.wishes.apprentices[classmate], animal)
+  }
+
+  if day.after(player, purchase) returns bought {
+    prove bought.purchases[player].last() == purchase
+    if bought.after_undo() returns undone {
+      prove undone.purchases[player] == day.purchases[player]
+      prove undone.purchases == day.purchases
+      prove every seat in 0..class_size { undone.wishes.animals[seat] == day.wishes.animals[seat] }
+      prove every seat in 0..class_size {
+        undone.wishes.apprentices[seat] == day.wishes.apprentices[seat]
+      }
+    }
+  }
 }
 
 // The two days may differ in every ranking that this apprentice hasn't paid for.
@@ -340,6 +390,53 @@ pub proof fn purchases_keep_secrets(
 
       prove next.notebook(buyer).times_fed == other_next.notebook(buyer).times_fed
       prove next.notebook(buyer) == other_next.notebook(buyer)
+    }
+  }
+}
+
+// An undo teaches her nothing, since she knows what she bought.
+pub proof fn undos_keep_secrets(day: Day, other_day: Day) {
+  require look_alike(day, other_day, player)
+    and day.purchases[player] == other_day.purchases[player]
+
+  claim if day.after_undo() returns next {
+    if other_day.after_undo() returns other_next {
+      look_alike(next, other_next, player)
+        and next.purchases[player] == other_next.purchases[player]
+    }
+  }
+
+  if day.after_undo() returns next {
+    if other_day.after_undo() returns other_next {
+      bought = day.purchases[player]
+      if bought.last() is some(:feed(_) | :tempt(_, _)) {
+        prove next.purchases[player] == bought[..bought.size - 1]
+        prove other_next.purchases[player] == bought[..bought.size - 1]
+      } else {
+        prove identical(next, day) and identical(other_next, other_day)
+      }
+
+      prove next.purchases[player] == other_next.purchases[player]
+      prove every seat in 0..class_size {
+        next.knows(player, :animal(seat)) == day.knows(player, :animal(seat))
+          and next.knows(player, :apprentice(seat)) == day.knows(player, :apprentice(seat))
+      }
+
+      prove every seat in 0..class_size {
+        if next.knows(player, :animal(seat)) {
+          next.wishes.animals[seat] == other_next.wishes.animals[seat]
+        }
+      }
+
+      prove every seat in 0..class_size {
+        if next.knows(player, :apprentice(seat)) {
+          next.wishes.apprentices[seat] == other_next.wishes.apprentices[seat]
+            and next.first_wishes[seat] == other_next.first_wishes[seat]
+        }
+      }
+
+      prove next.notebook(player).times_fed == other_next.notebook(player).times_fed
+      prove next.notebook(player) == other_next.notebook(player)
     }
   }
 }

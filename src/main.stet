@@ -84,6 +84,7 @@ fn play(take day: Day, edit input: io.Reader) -> Term? {
   claim classmates.spend_treats.calls.size <= 1
   claim before pages.morning(_) { classmates.spend_treats returned _ }
   claim never uses Day.buy except [classmates.spend_treats, answers.answer]
+  claim never uses Day.take_back except [answers.answer]
 
   classmates.spend_treats(edit day)
   say(pages.morning(day.notebook(player)))

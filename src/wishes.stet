@@ -76,6 +76,12 @@ pub fn move_down(edit ranking: Ranking, seat: Seat) {
   ranking.swap(at, at + 1)
 }
 
+pub proof fn down_undoes_up(ranking: [Seat], seat: Seat) {
+  require ranking.find(seat) is some(at) and at > 0
+
+  claim moved_down(moved_up(ranking, seat), seat) == ranking
+}
+
 pub fn deal(edit rng: Rng) -> Wishes { Notebook {}.imagine(edit rng) }
 
 // Keeps the rankings that are known, and deals the others.
