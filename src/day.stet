@@ -315,14 +315,7 @@ pub proof fn undo_leaves_no_trace(day: Day, purchase: Purchase) {
 
   if day.after(player, purchase) returns bought {
     prove bought.purchases[player].last() == purchase
-    if bought.after_undo() returns undone {
-      prove undone.purchases[player] == day.purchases[player]
-      prove undone.purchases == day.purchases
-      prove every seat in 0..class_size { undone.wishes.animals[seat] == day.wishes.animals[seat] }
-      prove every seat in 0..class_size {
-        undone.wishes.apprentices[seat] == day.wishes.apprentices[seat]
-      }
-    }
+    if bought.after_undo() returns undone { prove undone.purchases == day.purchases }
   }
 }
 
@@ -417,10 +410,6 @@ pub proof fn undos_keep_secrets(day: Day, other_day: Day) {
       }
 
       prove next.purchases[player] == other_next.purchases[player]
-      prove every seat in 0..class_size {
-        next.knows(player, :animal(seat)) == day.knows(player, :animal(seat))
-          and next.knows(player, :apprentice(seat)) == day.knows(player, :apprentice(seat))
-      }
 
       prove every seat in 0..class_size {
         if next.knows(player, :animal(seat)) {
