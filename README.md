@@ -20,9 +20,14 @@ alone.
 | `ask Wart` or `ask Agnes` | 1 | learn an animal's ranking, or a classmate's |
 | `feed Wart` | 2 | move up one place in a ranking that you've asked for |
 | `tempt Agnes Wart` | 1 | move an animal up one place for a classmate whom you've asked |
+| `undo` | | take back your last `feed` or `tempt`, and get its treats back |
 | `try` or `try Quill Wart` | | see the odds of your honest list at each length, or of any list |
 | `submit Quill Wart` | | hand in a list, best first, and hear the result |
 | `look`, `rules`, `help`, `quit` | | see your notebook, the rules or the commands, or leave |
+
+You can feed or tempt, `try` the odds, and `undo` if you don't like them. Each `undo` goes back one
+more purchase, as far as your latest `ask`. That's final, since you've seen the ranking, and so is all
+that you bought before it. Once your list is in, so is the whole day's spending.
 
 The last line tells you the day's seed, once you've handed in a list or left. With that seed, the
 same typed lines play the same game again.
@@ -107,7 +112,8 @@ chose. Reading that line, and putting the record into words, are only tested.
 - A classmate's list depends only on who she is, her notebook and her dice, so not on your list or on
   a ranking that she hasn't paid for. Each purchase of hers goes by her notebook and her treats alone.
 - No answer to your commands depends on a ranking of that day's that you haven't paid for, be it the
-  crystal ball, the standings, a receipt or a refusal.
+  crystal ball, the standings, a receipt, an undo or a refusal. No command takes back an `ask`, so a
+  ranking that you've seen stays paid for.
 - A day is dealt only after the one before it has been scored, and its deal depends on nothing but
   the seed and its number.
 - The line with the seed is printed only after the game has ended, and has the seed that dealt it.
@@ -131,7 +137,16 @@ guesses at what she doesn't know, are only tested.
   or one that you lack, or sway a name that's already first.
 - Feeding or tempting swaps that name with the one above it, in that ranking. Nothing else in any
   ranking changes, and asking changes none.
-- Of your commands, only a purchase changes the day, and it's made with your own treats.
+- Of your commands, only a purchase or an undo changes the day, and neither touches a classmate's
+  treats or purchases.
+
+**Undoing.**
+- `undo` takes back your last purchase of the day just when that's a feeding or a tempting, and returns
+  just its price. Otherwise it changes nothing.
+- A purchase and its undo leave the very day that was there before. The rankings, the crystal ball,
+  the ceremony and the standings all come from that, so they're as if you'd never made it.
+
+The wording of its answers, and that it does nothing between days, are only tested.
 
 **Scores.**
 - An apprentice's points, and her familiar's, go by their true wishes: 10, 7, 5, 3, 2 or 1, and 0
