@@ -27,7 +27,7 @@ alone.
 
 You can feed or tempt, `try` the odds, and `undo` if you don't like them. Each `undo` goes back one
 more purchase, as far as your latest `ask`. That's final, since you've seen the ranking, and so is all
-that you bought before it. Once your list is in, so is the whole day's spending.
+that you bought before it. Once your list is in, the whole day's spending is final.
 
 The last line tells you the day's seed, once you've handed in a list or left. With that seed, the
 same typed lines play the same game again.
