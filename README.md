@@ -90,7 +90,9 @@ The guesses still leave some things out:
   couldn't have gone with a ranking that you know.
 
 ## What's proved
-All of this holds for a single day, and for each day of a term.
+All of this holds for a single day, and for each day of a term. Two gaps apply throughout:
+- Reading the lines that you type, and putting the results into words and tables, are only tested.
+- No proof says that the program can't crash, and only the matching is proved to come to an end.
 
 **The matching.** Whatever lists are handed in, it comes to an end, and:
 - No apprentice or animal has two partners.
@@ -102,32 +104,35 @@ All of this holds for a single day, and for each day of a term.
   apprentice goes down her list and skips nobody. An animal says yes just to a suitor on its list
   whom it likes better than its last owner, and jilts one owner before it takes another.
 
-The ceremony is handed the list that was read from your last line, and the ones that your classmates
-chose. Reading that line, and putting the record into words, are only tested.
+The matching goes by the list that you submitted, the ones that your classmates chose, and the
+animals' true rankings.
 
-**Secrets.**
-- A notebook has its owner's wishes and the rankings that she paid for, and no others. If you've
-  tempted one of those apprentices, it also remembers what she wished for before. It counts her
-  own feeding, and nobody else's. It also has the scores and the spending of the term's earlier days.
-- A classmate's list depends only on who she is, her notebook and her dice, so not on your list or on
-  a ranking that she hasn't paid for. Each purchase of hers goes by her notebook and her treats alone.
-- No answer to your commands depends on a ranking of that day's that you haven't paid for, be it the
-  crystal ball, the standings, a receipt, an undo or a refusal. No command takes back an `ask`, so a
-  ranking that you've seen stays paid for.
+**Secrets.** Each apprentice has a notebook of what she knows, and her own dice: the random numbers
+that she guesses with.
+- A notebook has its owner's wishes and the rankings that she paid for, and no others. Those stay up
+  to date, so a classmate can see the effect of your treats on them. It also has her own feeding, what
+  anyone in it wished for before you tempted her, and the scores and spending of earlier days.
+- A classmate's list depends only on who she is, her notebook and her dice. So it doesn't depend on
+  your list, or on a ranking that she hasn't paid for. She buys by her notebook and her treats alone.
+- No answer to your commands depends on any of that day's rankings that you haven't paid for, be it
+  the crystal ball, the standings, a receipt, an undo or a refusal.
+- No command takes back an `ask`, so a ranking that you've seen stays paid for.
 - A day is dealt only after the one before it has been scored, and its deal depends on nothing but
   the seed and its number.
-- The line with the seed is printed only after the game has ended, and has the seed that dealt it.
+- The line with the seed is printed only after the game has ended.
 
-These proofs take the dice as given. The seed makes both the dice and the deal, and neither a classmate
-nor the code that plays the day is given it. That the dice don't foretell the deal is only tested, and they aren't made to resist code
-that sets out to work the seed back from them. It's also only tested that the game prints nothing
-but its opening, prompts, mistakes and those answers before you hand in a list.
+These parts of keeping a secret are only tested:
+- Each morning's page shows your notebook and nobody else's. Until you hand in a list, nothing else is
+  printed but prompts and the answers to your lines.
+- Each day's deal is a new one, so yesterday's ceremony doesn't give it away.
+- The dice don't foretell the deal, though one seed makes both. Classmates aren't given the seed, but
+  the dice aren't made to resist code that sets out to work it back from them.
 
 **Guesses, and classmates' lists.** A classmate imagines 200 days, and so does the crystal ball. Each
 agrees with the guesser's notebook: an animal that she knows hands in its ranking, and an apprentice
-the start of hers. On those days, a classmate rates her list at least as high as her honest one, each
-way of moving one animal in it, and each of those cut short. How she rates a list, and how anyone
-guesses at what she doesn't know, are only tested.
+that she knows hands in hers, perhaps cut short. On those days, a classmate rates her list at least
+as high as her honest one, each way of moving one animal in it, and each of those cut short. How she
+rates a list, and how anyone guesses at what she doesn't know, are only tested.
 
 **Treats.**
 - Everyone has five for each day begun, less what she's spent, and never fewer than none. None is lost
@@ -141,12 +146,12 @@ guesses at what she doesn't know, are only tested.
   treats or purchases.
 
 **Undoing.**
-- `undo` takes back your last purchase of the day just when that's a feeding or a tempting, and returns
-  just its price. Otherwise it changes nothing.
-- A purchase and its undo leave the very day that was there before. The rankings, the crystal ball,
-  the ceremony and the standings all come from that, so they're as if you'd never made it.
+- If your last purchase of the day is a `feed` or a `tempt`, `undo` takes it back and returns just its
+  price. Otherwise it changes nothing.
+- A `feed` or a `tempt` and its undo leave the day exactly as it was. So the rankings, the crystal
+  ball, the ceremony and the standings are as if you'd never bought it.
 
-The wording of its answers, and that it does nothing between days, are only tested.
+That `undo` does nothing between days is only tested.
 
 **Scores.**
 - An apprentice's points, and her familiar's, go by their true wishes: 10, 7, 5, 3, 2 or 1, and 0
@@ -157,11 +162,8 @@ The wording of its answers, and that it does nothing between days, are only test
 - The Silver Broom and the Golden Cauldron each go to just those whom nobody beats, and there's always
   at least one. The Cauldron is given only after the last day.
 
-The ceremony and the standings have those worked out from the day's true wishes and the registrar's
-matches. Printing them, and putting equals in seat order, are only tested.
-
-Apart from the matching coming to an end, these proofs are about runs that finish. None says that the
-program can't panic.
+The scores are worked out from the registrar's final matches. Putting equals in seat order is only
+tested.
 
 ## What else is only tested
 - The printed notebook, lists, proposals, jiltings, scores, places and prize agree with each other
