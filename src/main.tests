@@ -1044,3 +1044,150 @@ test "an ask can't be taken back, and undo doesn't look past it" with scenarios 
     expect printed.replace("{refusal}\n\n", "") == transcript("{before}\n\nlook\nsubmit q\n")
   })
 }
+
+test "undo looks past an ask, which stays in the notebook" with scenarios {
+  with_game(() => {
+    run = run_command("--seed 7", input: "ask p\nfeed p\nask q\nundo\nundo\nlook\nquit\n")
+    expect run.exit_code == 0
+    expect run.stdout == """
+      {opening("Pudding, Quill, Wart, Soot, Vesper, Mittens")}
+
+      You have 5 treats. What now?
+      Pudding takes the treat and confides: Edith, Briar, Agnes, Cora, Dulcie, You.
+
+      You have 4 treats. What now?
+      Pudding warms to you: Edith, Briar, Agnes, Cora, You, Dulcie.
+
+      You have 2 treats. What now?
+      Quill takes the treat and confides: Edith, Briar, Agnes, Cora, You, Dulcie.
+
+      You have 1 treat. What now?
+      You take back 2 treats from Pudding: Edith, Briar, Agnes, Cora, Dulcie, You.
+
+      You have 3 treats. What now?
+      You can't take back asking Quill, since you've seen the ranking.
+
+      You have 3 treats. What now?
+      YOUR NOTEBOOK (true wishes, best first)
+        You               Pudding, Quill, Wart, Soot, Vesper, Mittens
+        Agnes             ?
+        Briar             ?
+        Cora              ?
+        Dulcie            ?
+        Edith             ?
+        Mittens the cat   ?
+        Soot the cat      ?
+        Quill the owl     Edith, Briar, Agnes, Cora, You, Dulcie
+        Vesper the owl    ?
+        Pudding the toad  Edith, Briar, Agnes, Cora, Dulcie, You
+        Wart the toad     ?
+
+      You have 3 treats. What now?
+      You slip away without handing in a list.
+
+      To play this again, use --seed 7.
+
+      """
+  })
+}
+
+test "the ceremony has every ask in its order, and nothing that was undone past one"
+    with scenarios {
+  with_game(() => {
+    run = run_command(
+      "--seed 7",
+      input: "ask Pudding\nfeed Pudding\nask Dulcie\ntempt Dulcie Soot\nundo\nundo\n"
+        + "ask Quill\ntempt Dulcie Soot\nsubmit Pudding Quill\n",
+    )
+    expect run.exit_code == 0
+    expect run.stdout == """
+      {opening("Pudding, Quill, Wart, Soot, Vesper, Mittens")}
+
+      You have 5 treats. What now?
+      Pudding takes the treat and confides: Edith, Briar, Agnes, Cora, Dulcie, You.
+
+      You have 4 treats. What now?
+      Pudding warms to you: Edith, Briar, Agnes, Cora, You, Dulcie.
+
+      You have 2 treats. What now?
+      Dulcie takes the treat and confides: Pudding, Soot, Quill, Mittens, Vesper, Wart.
+
+      You have 1 treat. What now?
+      Dulcie warms to Soot: Soot, Pudding, Quill, Mittens, Vesper, Wart.
+
+      You have 0 treats. What now?
+      You take back 1 treat from Dulcie: Pudding, Soot, Quill, Mittens, Vesper, Wart.
+
+      You have 1 treat. What now?
+      You take back 2 treats from Pudding: Edith, Briar, Agnes, Cora, Dulcie, You.
+
+      You have 3 treats. What now?
+      Quill takes the treat and confides: Edith, Briar, Agnes, Cora, You, Dulcie.
+
+      You have 2 treats. What now?
+      Dulcie warms to Soot: Soot, Pudding, Quill, Mittens, Vesper, Wart.
+
+      You have 1 treat. What now?
+      THE TREATS
+        You     asked Pudding, asked Dulcie, asked Quill, tempted Dulcie with Soot
+        Agnes   asked Mittens, asked Soot, fed Mittens, asked Vesper
+        Briar   asked Wart, asked Mittens, fed Mittens, asked Vesper
+        Cora    asked Mittens, asked Soot, fed Mittens, asked Quill
+        Dulcie  asked Pudding, asked Soot, fed Soot, asked Quill
+        Edith   asked Mittens, asked Soot, fed Soot, asked Wart
+
+      THE LISTS
+        You      Pudding, Quill (shortened)
+                   truly: Pudding, Quill, Wart, Soot, Vesper, Mittens
+        Agnes    Mittens, Soot, Vesper, Quill, Wart (shortened)
+                   truly: Mittens, Soot, Vesper, Quill, Wart, Pudding
+        Briar    Wart, Mittens, Vesper (shortened)
+                   truly: Wart, Mittens, Vesper, Pudding, Quill, Soot
+        Cora     Mittens, Soot, Quill, Pudding, Wart (shortened)
+                   truly: Mittens, Soot, Quill, Pudding, Wart, Vesper
+        Dulcie   Soot, Pudding, Quill, Mittens (shortened)
+                   truly: Soot, Pudding, Quill, Mittens, Vesper, Wart
+        Edith    Mittens, Soot, Wart, Quill (shortened)
+                   truly: Mittens, Soot, Wart, Quill, Vesper, Pudding
+        Mittens  You, Briar, Dulcie, Cora, Agnes, Edith
+        Soot     Briar, You, Edith, Dulcie, Agnes, Cora
+        Quill    Edith, Briar, Agnes, Cora, You, Dulcie
+        Vesper   Edith, Cora, Dulcie, You, Agnes, Briar
+        Pudding  Edith, Briar, Agnes, Cora, Dulcie, You
+        Wart     Cora, You, Edith, Dulcie, Agnes, Briar
+
+      THE PROPOSALS
+        You proposed to Pudding, who croaked yes.
+        Agnes proposed to Mittens, who purred yes.
+        Briar proposed to Wart, who croaked yes.
+        Cora proposed to Mittens, who purred yes and jilted Agnes.
+          Agnes proposed to Soot, who purred yes.
+        Dulcie proposed to Soot, who purred yes and jilted Agnes.
+          Agnes proposed to Vesper, who hooted yes.
+        Edith proposed to Mittens, who hissed no.
+          Edith proposed to Soot, who purred yes and jilted Dulcie.
+          Dulcie proposed to Pudding, who croaked yes and jilted you.
+          You proposed to Quill, who hooted yes.
+
+      No animal could trade up any further, so the matches stand.
+
+      THE SCORES
+            Apprentice  Familiar          True wish  Points  Familiar's points
+        1.  Cora        Mittens the cat   1st            10                  3
+        2.  Briar       Wart the toad     1st            10                  1
+        3.  Edith       Soot the cat      2nd             7                  5
+        4.  You         Quill the owl     2nd             7                  2
+        4.  Dulcie      Pudding the toad  2nd             7                  2
+        6.  Agnes       Vesper the owl    3rd             5                  2
+
+      The Silver Broom goes to Cora.
+
+      IN HINDSIGHT
+        Honesty would have brought you Wart (5 points).
+        No list would have earned you more than yours did.
+
+      To play this again, use --seed 7.
+
+      """
+  })
+}
