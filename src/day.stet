@@ -319,6 +319,17 @@ pub proof fn undo_leaves_no_trace(day: Day, purchase: Purchase) {
   }
 }
 
+// An undo after an ask comes to the same day as an undo before it. So however many asks follow a
+// purchase, taking it back leaves the day on which just those asks were made.
+pub proof fn undo_looks_past_asks(day: Day, subject: Subject) {
+  require day.refusal(player, :ask(subject)) is none
+
+  claim identical(
+    day.after(player, :ask(subject)).after_undo(),
+    day.after_undo().after(player, :ask(subject)),
+  )
+}
+
 // The two days may differ in every ranking that this apprentice hasn't paid for.
 pub spec fn look_alike(day: Day, other_day: Day, apprentice: Apprentice) -> Bool {
   day.notebook(apprentice) == other_day.notebook(apprentice)

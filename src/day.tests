@@ -64,7 +64,7 @@ test "a classmate's purchase is never taken back" {
 
 // With few names, the steps often sway the same ranking.
 type FewSeats = Int where 0 <= it < 3
-type Step = ask_wart | feed(FewSeats) | tempt(FewSeats, Animal) | undo
+type Step = ask(Subject) | feed(FewSeats) | tempt(FewSeats, Animal) | undo
 
 test "a day with undos is the day on which just the other purchases were made" (
   seed: Int,
@@ -78,7 +78,7 @@ test "a day with undos is the day on which just the other purchases were made" (
   for purchase in kept { day.buy(player, purchase) }
   for step in steps {
     purchase: Purchase? = match step {
-      :ask_wart => :ask(:animal(5))
+      :ask(subject) => :ask(subject)
       :feed(animal) => :feed(animal)
       :tempt(classmate, animal) => :tempt(classmate, animal)
       :undo => none
@@ -87,10 +87,11 @@ test "a day with undos is the day on which just the other purchases were made" (
     if purchase is some(wanted) {
       day.buy(player, wanted) catch _ { continue }
       kept.push(wanted)
-    } else if kept.last() is some(:ask(_)) {
-      expect day.take_back() fails :seen_already(_)
+    } else if kept.find_last_where(bought => bought is :feed(_) | :tempt(_, _)) is some(at) {
+      expect day.take_back() == kept.remove(at)
     } else {
-      expect day.take_back() == kept.pop()
+      latest = subject_of(kept[kept.size - 1])
+      expect day.take_back() fails :seen_already(named) and named == latest
     }
 
     var model = copy morning
