@@ -1,12 +1,7 @@
 # Notes
 
 ## Open questions about the spec
-- **Should `undo` take back an `ask`?** The ticket says that it takes back my last purchase, but a
-  ranking can't be unseen. With the treat returned, `ask` and `undo` would show me all eleven rankings
-  for nothing, which breaks rule 11. So an `ask` is final, and `undo` stops at it. A wrong initial in an
-  `ask` still costs its treat.
-- **Should `undo` look past an `ask`,** to the feeding and tempting before it? It doesn't, since the
-  ticket names only the last purchase, and only free commands, mistakes and refusals as looked past.
+None.
 
 ## Rules that must always hold
 1. No apprentice or animal gets two partners.
@@ -29,8 +24,9 @@
 15. Until a term ends, nothing that I'm told is the seed, or depends on a later day's deal.
 16. Each day of a term keeps rules 1 to 12, 17 and 18.
 17. Once a purchase is taken back, the rankings, the crystal ball, the ceremony and the standings are
-    just as if I'd never made it.
-18. `undo` never returns more treats than I paid, and never touches a classmate's treats or purchases.
+    just as if I'd never made it, whatever I asked in between.
+18. `undo` returns just what I paid, never makes a ranking free to see, and never touches a classmate's
+    treats or purchases.
 
 ## Other rules
 The owner has settled these three readings of the spec.
@@ -56,9 +52,10 @@ The rest are the program's own.
 - A ranking that has been asked for stays up to date in the buyer's notebook, so a classmate may see
   the effect of the player's treats.
 - Asking twice, tempting yourself and swaying someone who is already first are refused.
-- `undo` takes back my last purchase of the day, if it's a `feed` or a `tempt`, and I may buy it again.
-  It looks past free commands, mistakes and refusals. When it takes nothing back, it says why in one
-  line and changes nothing. It's read like `look`. Classmates don't undo.
+- `undo` takes back the day's latest `feed` or `tempt` that still stands, and I may buy it again. It
+  looks past asks, free commands, mistakes and refusals. It's read like `look`. Classmates don't undo.
+- Every ask stays paid for, in my notebook, and under THE TREATS in its order. When `undo` takes nothing
+  back, it changes nothing and says why in one line, which names the latest ask if there is one.
 - A classmate tests her honest list, each way of moving one animal in it, and each of those cut
   short, on 200 imagined days. Agnes most dreads going home alone, and Briar least.
 - Guesses take the hint that a known animal's ranking gives about who wants it, in the crystal ball

@@ -20,14 +20,14 @@ alone.
 | `ask Wart` or `ask Agnes` | 1 | learn an animal's ranking, or a classmate's |
 | `feed Wart` | 2 | move up one place in a ranking that you've asked for |
 | `tempt Agnes Wart` | 1 | move an animal up one place for a classmate whom you've asked |
-| `undo` | | take back your last `feed` or `tempt`, and get its treats back |
+| `undo` | | take back your latest `feed` or `tempt`, and get its treats back |
 | `try` or `try Quill Wart` | | see the odds of your honest list at each length, or of any list |
 | `submit Quill Wart` | | hand in a list, best first, and hear the result |
 | `look`, `rules`, `help`, `quit` | | see your notebook, the rules or the commands, or leave |
 
 You can feed or tempt, `try` the odds, and `undo` if you don't like them. Each `undo` goes back one
-more purchase, as far as your latest `ask`. That's final, since you've seen the ranking, and so is all
-that you bought before it. Once your list is in, the whole day's spending is final.
+more feeding or tempting, however many asks came after it. An `ask` is final, since you've seen the
+ranking. Once your list is in, the whole day's spending is final.
 
 The last line tells you the day's seed, once you've handed in a list or left. With that seed, the
 same typed lines play the same game again.
@@ -146,12 +146,13 @@ rates a list, and how anyone guesses at what she doesn't know, are only tested.
   treats or purchases.
 
 **Undoing.**
-- If your last purchase of the day is a `feed` or a `tempt`, `undo` takes it back and returns just its
-  price. Otherwise it changes nothing.
-- A `feed` or a `tempt` and its undo leave the day exactly as it was. So the rankings, the crystal
-  ball, the ceremony and the standings are as if you'd never bought it.
+- `undo` takes back the day's latest `feed` or `tempt` that still stands, and returns just its price.
+  Your other purchases stay, in their order. If there's none to take back, it changes nothing.
+- A `feed` or a `tempt` and its undo leave the day exactly as it was, and an undo after an `ask` comes
+  to the same as one before it. So the rankings, the crystal ball, the ceremony and the standings are
+  as if you'd never bought it, whatever you asked in between.
 
-That `undo` does nothing between days is only tested.
+Which `ask` a refused `undo` names, and that `undo` does nothing between days, are only tested.
 
 **Scores.**
 - An apprentice's points, and her familiar's, go by their true wishes: 10, 7, 5, 3, 2 or 1, and 0

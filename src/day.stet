@@ -188,15 +188,19 @@ pub fn Day.buy(edit self, buyer: Apprentice, purchase: Purchase) {
   }
 }
 
-// Takes back the player's last purchase, and returns it. The classmates spend before she does, so
-// nobody has swayed that ranking since. An ask is final, or every ranking would be free to see.
+// Takes back the player's latest feeding or tempting, and returns it. The classmates spend before
+// she does, and asking sways nothing, so nobody has swayed that ranking since. An ask is final, or
+// every ranking would be free to see.
 pub fn Day.take_back(edit self) -> Purchase {
-  claim succeeds == ((old self).purchases[player].last() is some(:feed(_) | :tempt(_, _)))
+  claim succeeds == (old self).purchases[player].any(bought => bought is :feed(_) | :tempt(_, _))
   claim if fails { identical(self, old self) }
 
-  // It comes off the end of her account, and she gets just its price.
+  // It comes off her account, the rest stay in their order, and she gets just its price.
   claim if succeeds {
-    @purchases[player] + [result] == (old self).purchases[player]
+    account = (old self).purchases[player]
+    account.find_last_where(bought => bought is :feed(_) | :tempt(_, _)) is some(at)
+      and result == account[at]
+      and @purchases[player] == account.without(at)
       and @treats_left(player) == (old self).treats_left(player) + price(result)
   }
 
@@ -230,8 +234,12 @@ pub fn Day.take_back(edit self) -> Purchase {
     }
   }
 
-  purchase = @purchases[player].last() else fail UndoRefusal.nothing_bought
-  match purchase {
+  if @purchases[player].is_empty() { fail UndoRefusal.nothing_bought }
+
+  // If only asks are left, the refusal names the latest.
+  at = @purchases[player].find_last_where(bought => bought is not :ask(_))
+    else @purchases[player].size - 1
+  match @purchases[player][at] {
     :ask(subject) => fail UndoRefusal.seen_already(subject)
     // allow(slow-guard): a ranking has only six names
     :feed(animal) => move_down(edit @wishes.animals[animal], player)
@@ -239,8 +247,7 @@ pub fn Day.take_back(edit self) -> Purchase {
     :tempt(classmate, animal) => move_down(edit @wishes.apprentices[classmate], animal)
   }
 
-  _ = @purchases[player].pop()
-  purchase
+  @purchases[player].remove(at)
 }
 
 // All that this apprentice knows.
@@ -324,10 +331,34 @@ pub proof fn undo_leaves_no_trace(day: Day, purchase: Purchase) {
 pub proof fn undo_looks_past_asks(day: Day, subject: Subject) {
   require day.refusal(player, :ask(subject)) is none
 
-  claim identical(
-    day.after(player, :ask(subject)).after_undo(),
-    day.after_undo().after(player, :ask(subject)),
-  )
+  claim if day.after(player, :ask(subject)).after_undo() returns undone_last {
+    if day.after_undo().after(player, :ask(subject)) returns asked_last {
+      identical(undone_last, asked_last)
+    }
+  }
+
+  ask: Purchase = :ask(subject)
+  bought = day.purchases[player]
+  if day.after(player, ask) returns asked {
+    if day.after_undo() returns undone {
+      prove asked.purchases[player] == bought + [ask]
+      prove asked.wishes == day.wishes
+      prove asked.purchases[player].find_last_where(sway => sway is :feed(_) | :tempt(_, _))
+        == bought.find_last_where(sway => sway is :feed(_) | :tempt(_, _))
+      prove undone.knows(player, subject) == day.knows(player, subject)
+      prove undone.refusal(player, ask) is none
+      if asked.after_undo() returns undone_last {
+        if undone.after(player, ask) returns asked_last {
+          prove asked_last.purchases[player] == undone.purchases[player] + [ask]
+          prove undone_last.purchases[player] == undone.purchases[player] + [ask]
+          prove undone_last.purchases == asked_last.purchases
+          prove undone_last.wishes.animals == asked_last.wishes.animals
+          prove undone_last.wishes.apprentices == asked_last.wishes.apprentices
+          prove identical(undone_last, asked_last)
+        }
+      }
+    }
+  }
 }
 
 // The two days may differ in every ranking that this apprentice hasn't paid for.
@@ -413,9 +444,9 @@ pub proof fn undos_keep_secrets(day: Day, other_day: Day) {
   if day.after_undo() returns next {
     if other_day.after_undo() returns other_next {
       bought = day.purchases[player]
-      if bought.last() is some(:feed(_) | :tempt(_, _)) {
-        prove next.purchases[player] == bought[..bought.size - 1]
-        prove other_next.purchases[player] == bought[..bought.size - 1]
+      if bought.find_last_where(purchase => purchase is :feed(_) | :tempt(_, _)) is some(at) {
+        prove next.purchases[player] == bought.without(at)
+        prove other_next.purchases[player] == bought.without(at)
       } else {
         prove identical(next, day) and identical(other_next, other_day)
       }

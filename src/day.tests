@@ -42,7 +42,7 @@ test "a purchase that would do nothing, or give a secret away, is refused" {
   expect day.treats_left(player) == allowance - 1
 }
 
-test "purchases are taken back from the last, as far as the latest ask" {
+test "purchases are taken back from the last, until only asks are left" {
   var day = Day.new(7)
   expect day.take_back() fails :nothing_bought
   day.buy(player, :ask(:animal(pudding)))
@@ -51,8 +51,9 @@ test "purchases are taken back from the last, as far as the latest ask" {
   day.buy(player, :tempt(agnes, soot))
   expect day.take_back() == :tempt(agnes, soot)
   expect day.wishes.apprentices[agnes] == [0, 1, 3, 2, 5, 4] and day.treats_left(player) == 1
+  expect day.take_back() == :feed(pudding)
   expect day.take_back() fails :seen_already(:apprentice(1))
-  expect day.wishes.animals[pudding] == [5, 2, 1, 3, 0, 4] and day.treats_left(player) == 1
+  expect day.wishes.animals[pudding] == [5, 2, 1, 3, 4, 0] and day.treats_left(player) == 3
 }
 
 test "a classmate's purchase is never taken back" {

@@ -1029,12 +1029,12 @@ test "treats that were taken back are kept, and a day that's handed in is final"
 }
 
 // Otherwise five treats would show every ranking, and none would be paid for.
-test "an ask can't be taken back, and undo doesn't look past it" with scenarios {
+test "an ask can't be taken back, and the refusal names the latest" with scenarios {
   with_game(() => {
     (before, name) = each(
       ("ask q\n", "Quill"),
       ("ask q\nfeed q\nundo\n", "Quill"),
-      ("ask q\nfeed q\nask a\n", "Agnes"),
+      ("ask q\nfeed q\nask a\nundo\n", "Agnes"),
     )
     refusal = "You can't take back asking {name}, since you've seen the ranking."
     printed = transcript("{before}undo\nundo\nlook\nsubmit q\n")

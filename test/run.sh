@@ -58,6 +58,12 @@ expect_text 'The Golden Cauldron goes to'
 [ "$(grep -c '^You take back 1 treat' out)" = 143 ] || { echo "expected 143 refunds"; exit 1; }
 tail -n 4 out | grep -qF 'You have 143 treats.' || { echo "expected to end with 143 treats"; exit 1; }
 
+# So can 139 of them from behind four more asks.
+{ save_and_splurge; yes undo | head -n 4; printf 'ask %s\n' b c d e; yes undo | head -n 200; } |
+  (ulimit -t 30; exec "$PROGRAM" --seed 7 --days 30) > out
+expect_text "You can't take back asking Edith"
+tail -n 4 out | grep -qF 'You have 139 treats.' || { echo "expected to end with 139 treats"; exit 1; }
+
 # Input that can't be read, such as a folder, ends the day with 2 and no matching.
 status=0
 "$PROGRAM" --seed 7 < . > out 2>&1 || status=$?

@@ -184,10 +184,18 @@ def random_day():
 
 
 def check_undo(seed, length):
-    """The player undoes every slip, and the rest is printed just as in the game without them.
-    Returns the number of slips."""
+    """The player undoes every slip, and the rest is printed just as in the game without them,
+    whatever she asked in between. Returns the number of slips."""
     def answers(commands):
-        return play(seed, commands, "--days", str(length)).split("What now?\n")
+        """Returns the answers that aren't between a pair of helps, and then those that are."""
+        kept, slips, is_slipping = [], [], False
+        for answer in play(seed, commands, "--days", str(length)).split("What now?\n"):
+            if answer.startswith("COMMANDS"):
+                is_slipping = not is_slipping
+                kept.append(answer)
+            else:
+                (slips if is_slipping else kept).append(answer)
+        return kept, slips
 
     plain, slipping = [], []
     for _ in range(length):
@@ -196,18 +204,17 @@ def check_undo(seed, length):
         sways = [f"feed {animal}", *[f"tempt {classmate} {name}" for name in dice.sample(ANIMALS, 2)]]
         ending = [dice.choice(sways), "look", "try", "submit " + " ".join(dice.sample(ANIMALS, 3)), "next"]
 
-        # A refused slip leaves an undo over, which the ask stops.
-        plain += [*asks, "help", "help", *ending]
-        slipping += [*asks, "help", *dice.choices(sways, k=4), *["undo"] * 4, "help", *ending]
+        late_ask = f"ask {dice.choice(ANIMALS + APPRENTICES[1:])}"
+        muddle = dice.choices(sways, k=4)
+        muddle.insert(dice.randint(1, 4), late_ask)
 
-    kept, slips, is_slipping = [], [], False
-    for answer in answers(slipping):
-        if answer.startswith("COMMANDS"):
-            is_slipping = not is_slipping
-            kept.append(answer)
-        else:
-            (slips if is_slipping else kept).append(answer)
-    assert kept == answers(plain)
+        # A refused slip leaves an undo over, which does nothing. The late ask is typed again, in
+        # case the slips had left no treat for it.
+        plain += [*asks, "help", late_ask, "help", *ending]
+        slipping += [*asks, "help", *muddle, *["undo"] * 4, late_ask, "help", *ending]
+
+    kept, slips = answers(slipping)
+    assert kept == answers(plain)[0]
     return sum(answer.startswith("You take back") for answer in slips)
 
 
