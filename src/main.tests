@@ -296,7 +296,27 @@ test "a negative seed is played and told" with scenarios {
       Soot can be on your list only once.
 
       You have 5 treats. What now?
-      {pages.rules(Term.new(1))}
+      THE RULES
+        Each apprentice proposes to the animals on her list, in order. An animal keeps
+        the best suitor so far, and whoever is refused or jilted asks her next animal.
+
+        Then the animals trade up. One jilts its owner whenever the proposals that
+        follow would bring it someone better, and stays put if they wouldn't. So an
+        apprentice with nobody left on her list is hard to get rid of.
+
+        Animals hand in their true rankings. They're contrary, and lean toward those
+        who want them least: cats most of all, then owls, and toads only a little.
+
+        You have to ask for a ranking before you can sway it. A swayed ranking is a
+        true wish. Treats that you don't spend are worth nothing.
+
+        Type undo to take back your latest feeding or tempting of the day, and get its
+        treats back. Asking is final, since you've seen the ranking.
+
+        Your classmates have spent their treats already. They'll test shortened and
+        reordered lists against what they know, and none of them will see yours.
+
+        Everyone scores by their true wishes. A tie goes to the happier familiar.
 
       You have 5 treats. What now?
       You slip away without handing in a list.
@@ -391,6 +411,9 @@ test "a term has its own opening, standings and rules" with scenarios {
 
         You have to ask for a ranking before you can sway it. A swayed ranking is a
         true wish. Treats that you don't spend keep until the term ends.
+
+        Type undo to take back your latest feeding or tempting of the day, and get its
+        treats back. Asking is final, since you've seen the ranking.
 
         Your classmates have spent their treats already. They'll test shortened and
         reordered lists against what they know, and none of them will see yours.
@@ -1189,5 +1212,111 @@ test "the ceremony has every ask in its order, and nothing that was undone past 
       To play this again, use --seed 7.
 
       """
+  })
+}
+
+test "in a term, undo goes back past several asks, and the rules say so" with scenarios {
+  with_game(() => {
+    run = run_command(
+      "--seed 7 --days 3",
+      input: "submit Pudding Quill\nnext\nask Agnes\ntempt Agnes Wart\nask Quill\nfeed Quill\n"
+        + "ask Soot\nask Briar\nundo\nundo\nundo\nfeed Soot\nlook\nrules\nquit\n",
+    )
+    expect run.exit_code == 0
+    expect run.stdout.ends_with("""
+      DAY 2 OF 3
+
+      YOUR NOTEBOOK (true wishes, best first)
+        You               Vesper, Wart, Soot, Quill, Mittens, Pudding
+        Agnes             ?
+        Briar             ?
+        Cora              ?
+        Dulcie            ?
+        Edith             ?
+        Mittens the cat   ?
+        Soot the cat      ?
+        Quill the owl     ?
+        Vesper the owl    ?
+        Pudding the toad  ?
+        Wart the toad     ?
+
+      You have 10 treats. What now?
+      Agnes takes the treat and confides: Soot, Pudding, Vesper, Quill, Mittens, Wart.
+
+      You have 9 treats. What now?
+      Agnes warms to Wart: Soot, Pudding, Vesper, Quill, Wart, Mittens.
+
+      You have 8 treats. What now?
+      Quill takes the treat and confides: Dulcie, Edith, Agnes, Briar, You, Cora.
+
+      You have 7 treats. What now?
+      Quill warms to you: Dulcie, Edith, Agnes, You, Briar, Cora.
+
+      You have 5 treats. What now?
+      Soot takes the treat and confides: Dulcie, Agnes, Briar, Edith, You, Cora.
+
+      You have 4 treats. What now?
+      Briar takes the treat and confides: Wart, Quill, Mittens, Vesper, Soot, Pudding.
+
+      You have 3 treats. What now?
+      You take back 2 treats from Quill: Dulcie, Edith, Agnes, Briar, You, Cora.
+
+      You have 5 treats. What now?
+      You take back 1 treat from Agnes: Soot, Pudding, Vesper, Quill, Mittens, Wart.
+
+      You have 6 treats. What now?
+      You can't take back asking Briar, since you've seen the ranking.
+
+      You have 6 treats. What now?
+      Soot warms to you: Dulcie, Agnes, Briar, You, Edith, Cora.
+
+      You have 4 treats. What now?
+      YOUR NOTEBOOK (true wishes, best first)
+        You               Vesper, Wart, Soot, Quill, Mittens, Pudding
+        Agnes             Soot, Pudding, Vesper, Quill, Mittens, Wart
+        Briar             Wart, Quill, Mittens, Vesper, Soot, Pudding
+        Cora              ?
+        Dulcie            ?
+        Edith             ?
+        Mittens the cat   ?
+        Soot the cat      Dulcie, Agnes, Briar, You, Edith, Cora
+        Quill the owl     Dulcie, Edith, Agnes, Briar, You, Cora
+        Vesper the owl    ?
+        Pudding the toad  ?
+        Wart the toad     ?
+
+      You have 4 treats. What now?
+      THE RULES
+        Each apprentice proposes to the animals on her list, in order. An animal keeps
+        the best suitor so far, and whoever is refused or jilted asks her next animal.
+
+        Then the animals trade up. One jilts its owner whenever the proposals that
+        follow would bring it someone better, and stays put if they wouldn't. So an
+        apprentice with nobody left on her list is hard to get rid of.
+
+        Animals hand in their true rankings. They're contrary, and lean toward those
+        who want them least: cats most of all, then owls, and toads only a little.
+
+        You have to ask for a ranking before you can sway it. A swayed ranking is a
+        true wish. Treats that you don't spend keep until the term ends.
+
+        Type undo to take back your latest feeding or tempting of the day, and get its
+        treats back. Asking is final, since you've seen the ranking.
+
+        Your classmates have spent their treats already. They'll test shortened and
+        reordered lists against what they know, and none of them will see yours.
+
+        Everyone scores by their true wishes. A tie goes to the happier familiar.
+
+        In a term, each classmate asks her first wish. Briar and Dulcie feed it as far
+        as they can. The others save up until they can reach its second place. On the
+        last day, nobody saves.
+
+      You have 4 treats. What now?
+      You slip away before the term is over.
+
+      To play this again, use --seed 7 --days 3.
+
+      """)
   })
 }

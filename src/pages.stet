@@ -83,6 +83,9 @@ fn rules_of_a_day(fate_of_leftovers: Str) -> Text {
       You have to ask for a ranking before you can sway it. A swayed ranking is a
       true wish. Treats that you don't spend {fate_of_leftovers}.
 
+      Type undo to take back your latest feeding or tempting of the day, and get its
+      treats back. Asking is final, since you've seen the ranking.
+
       Your classmates have spent their treats already. They'll test shortened and
       reordered lists against what they know, and none of them will see yours.
 
