@@ -1320,3 +1320,192 @@ test "in a term, undo goes back past several asks, and the rules say so" with sc
       """)
   })
 }
+
+test "each table of odds ends by saying that it's no promise" with scenarios {
+  with_game(() => {
+    run = run_command("--seed 7", input: "try\ntry Quill Wart\ntry Quill Quill\nquit\n")
+    expect run.exit_code == 0
+    expect run.stdout == """
+      {opening("Pudding, Quill, Wart, Soot, Vesper, Mittens")}
+
+      You have 5 treats. What now?
+      THE CRYSTAL BALL (200 guesses at what you don't know)
+        List         Pudding  Quill   Wart   Soot  Vesper  Mittens  nobody  Points
+        P Q W S V M    12.0%  18.5%  31.5%  24.0%   11.0%     3.0%       -     5.0
+        P Q W S V      12.0%  19.0%  31.5%  25.5%   11.5%        -    0.5%     5.1
+        P Q W S        12.5%  20.5%  34.0%  31.5%       -        -    1.5%     5.3
+        P Q W          18.5%  25.5%  42.0%      -       -        -   14.0%     5.7
+        P Q            24.5%  36.0%      -      -       -        -   39.5%     5.0
+        P              31.0%      -      -      -       -        -   69.0%     3.1
+        Classmates can surprise you, so neither 100.0% nor a dash is a promise.
+
+      You have 5 treats. What now?
+      THE CRYSTAL BALL (200 guesses at what you don't know)
+        List  Pudding  Quill   Wart  Soot  Vesper  Mittens  nobody  Points
+        Q W         -  30.0%  47.5%     -       -        -   22.5%     4.5
+        Classmates can surprise you, so neither 100.0% nor a dash is a promise.
+
+      You have 5 treats. What now?
+      Quill can be on your list only once.
+
+      You have 5 treats. What now?
+      You slip away without handing in a list.
+
+      To play this again, use --seed 7.
+
+      """
+  })
+}
+
+test "the odds and the standings are as if a feeding behind two asks was never made"
+    with scenarios {
+  with_game(() => {
+    run = run_command(
+      "--seed 7 --days 2",
+      input: "ask Quill\nfeed Quill\nask Pudding\nask Wart\nundo\ntry Pudding Quill\n"
+        + "submit Pudding Quill\nundo\nnext\nundo\nquit\n",
+    )
+    expect run.exit_code == 0
+    expect run.stdout == """
+      {term_opening(2, "Pudding, Quill, Wart, Soot, Vesper, Mittens")}
+
+      You have 5 treats. What now?
+      Quill takes the treat and confides: Edith, Briar, Agnes, Cora, You, Dulcie.
+
+      You have 4 treats. What now?
+      Quill warms to you: Edith, Briar, Agnes, You, Cora, Dulcie.
+
+      You have 2 treats. What now?
+      Pudding takes the treat and confides: Edith, Briar, Dulcie, Agnes, Cora, You.
+
+      You have 1 treat. What now?
+      Wart takes the treat and confides: Cora, You, Edith, Briar, Dulcie, Agnes.
+
+      You have 0 treats. What now?
+      You take back 2 treats from Quill: Edith, Briar, Agnes, Cora, You, Dulcie.
+
+      You have 2 treats. What now?
+      THE CRYSTAL BALL (200 guesses at what you don't know)
+        List  Pudding  Quill  Wart  Soot  Vesper  Mittens  nobody  Points
+        P Q      9.0%  55.5%     -     -       -        -   35.5%     4.8
+        Classmates can surprise you, so neither 100.0% nor a dash is a promise.
+
+      You have 2 treats. What now?
+      THE TREATS
+        You     asked Quill, asked Pudding, asked Wart
+        Agnes   asked Mittens
+        Briar   asked Wart, fed Wart, fed Wart
+        Cora    asked Mittens, fed Mittens, fed Mittens
+        Dulcie  asked Pudding, fed Pudding, fed Pudding
+        Edith   asked Mittens
+
+      THE LISTS
+        You      Pudding, Quill (shortened)
+                   truly: Pudding, Quill, Wart, Soot, Vesper, Mittens
+        Agnes    Mittens, Soot, Vesper, Quill, Pudding (shortened)
+                   truly: Mittens, Soot, Vesper, Quill, Wart, Pudding
+        Briar    Wart, Mittens, Vesper, Pudding (shortened)
+                   truly: Wart, Mittens, Vesper, Pudding, Quill, Soot
+        Cora     Mittens, Soot, Quill, Pudding (shortened)
+                   truly: Mittens, Soot, Quill, Pudding, Wart, Vesper
+        Dulcie   Pudding, Soot, Quill, Wart, Mittens (shortened and reordered)
+                   truly: Pudding, Soot, Quill, Mittens, Vesper, Wart
+        Edith    Mittens, Soot, Wart, Quill, Vesper, Pudding (honest)
+        Mittens  You, Cora, Dulcie, Briar, Agnes, Edith
+        Soot     Briar, You, Edith, Dulcie, Agnes, Cora
+        Quill    Edith, Briar, Agnes, Cora, You, Dulcie
+        Vesper   Edith, Cora, Dulcie, You, Agnes, Briar
+        Pudding  Edith, Briar, Dulcie, Agnes, Cora, You
+        Wart     Cora, You, Edith, Briar, Dulcie, Agnes
+
+      THE PROPOSALS
+        You proposed to Pudding, who croaked yes.
+        Agnes proposed to Mittens, who purred yes.
+        Briar proposed to Wart, who croaked yes.
+        Cora proposed to Mittens, who purred yes and jilted Agnes.
+          Agnes proposed to Soot, who purred yes.
+        Dulcie proposed to Pudding, who croaked yes and jilted you.
+          You proposed to Quill, who hooted yes.
+        Edith proposed to Mittens, who hissed no.
+          Edith proposed to Soot, who purred yes and jilted Agnes.
+          Agnes proposed to Vesper, who hooted yes.
+
+      No animal could trade up any further, so the matches stand.
+
+      THE SCORES
+            Apprentice  Familiar          True wish  Points  Familiar's points
+        1.  Cora        Mittens the cat   1st            10                  7
+        2.  Dulcie      Pudding the toad  1st            10                  5
+        3.  Briar       Wart the toad     1st            10                  3
+        4.  Edith       Soot the cat      2nd             7                  5
+        5.  You         Quill the owl     2nd             7                  2
+        6.  Agnes       Vesper the owl    3rd             5                  2
+
+      The Silver Broom goes to Cora.
+
+      IN HINDSIGHT
+        Honesty would have brought you Quill (7 points).
+        No list would have earned you more than yours did.
+
+      THE STANDINGS (1 of 2 days played)
+            Apprentice  Points  Familiars' points  Treats kept
+        1.  Cora            10                  7            0
+        2.  Dulcie          10                  5            0
+        3.  Briar           10                  3            0
+        4.  Edith            7                  5            4
+        5.  You              7                  2            2
+        6.  Agnes            5                  2            4
+
+      Type next for day 2.
+      Type next for day 2.
+
+      DAY 2 OF 2
+
+      YOUR NOTEBOOK (true wishes, best first)
+        You               Vesper, Wart, Soot, Quill, Mittens, Pudding
+        Agnes             ?
+        Briar             ?
+        Cora              ?
+        Dulcie            ?
+        Edith             ?
+        Mittens the cat   ?
+        Soot the cat      ?
+        Quill the owl     ?
+        Vesper the owl    ?
+        Pudding the toad  ?
+        Wart the toad     ?
+
+      You have 7 treats. What now?
+      There's nothing to take back.
+
+      You have 7 treats. What now?
+      You slip away before the term is over.
+
+      To play this again, use --seed 7 --days 2.
+
+      """
+  })
+}
+
+test "the ball warns of a 100% that a classmate's reordered list then spoils" with scenarios {
+  with_game(() => {
+    asks = "msvqwpabcde".char_list().map(initial => "ask {initial}\n").join("")
+    input = "submit m\nnext\nsubmit m\nnext\n{asks}try p\nsubmit p\n"
+    run = run_command("--seed 86 --days 3", input: input)
+    expect run.exit_code == 0
+    expect run.stdout.contains("""
+      THE CRYSTAL BALL (200 guesses at what you don't know)
+        List  Pudding  Mittens  Quill  Soot  Vesper  Wart  nobody  Points
+        P      100.0%        -      -     -       -     -       -    10.0
+        Classmates can surprise you, so neither 100.0% nor a dash is a promise.
+
+      You have 4 treats. What now?
+      """)
+
+    last_day = run.stdout.cut_text("DAY 3 OF 3").1 else panic("no third day")
+    expect last_day.contains(
+      "Dulcie   Vesper, Soot, Quill, Pudding, Mittens (shortened and reordered)"
+    )
+    expect last_day.contains("Pudding, who croaked yes and jilted you.\n    You had nobody left")
+  })
+}
