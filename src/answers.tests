@@ -31,3 +31,23 @@ test "the standings are last evening's, whatever has been spent today" {
   expect answer(edit day, :standings) == pages.standings(last_evening)
   expect answer(edit day, :next) == "Hand in your list first."
 }
+
+test "whatever is typed, odds are never shown without the warning straight after their last row" (
+  seed: Int,
+  is_term: Bool,
+  typed: [Command; 3],
+) {
+  var day = if is_term { Day.new(seed, played_term(seed, 5, 2)) } else { Day.new(seed) }
+  for command in typed {
+    said = answer(edit day, command) else continue
+    if command is not (:try_list(_) | :try_shortenings) {
+      expect not said.contains("%")
+      continue
+    }
+
+    // A title and a heading come first, and then a row for each list.
+    row_count = if command is :try_list(_) { 1 } else { 6 }
+    expect said.lines()[2 + row_count..]
+      == ["  Classmates can surprise you, so neither 100.0% nor a dash is a promise."]
+  }
+}
