@@ -62,7 +62,8 @@ The rest are the program's own.
   and when classmates test their lists. The hint comes from the guesser's own notebook, and in a term
   the standings. She allows for her own feeding, and isn't told of anyone else's.
 - The crystal ball's odds are the exact shares of its 200 guesses. A dash means none of them. The
-  same notebook on the same seed gives the same odds.
+  same notebook on the same seed gives the same odds. Every table of odds ends with a line that says
+  that neither 100.0% nor a dash is a promise.
 - Over many days, the ball's odds of going home alone average within 10 points of what happens, for
   each way of spending treats in README.md's tables, on single days and over five-day terms. No single
   day's need be right.

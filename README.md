@@ -50,10 +50,13 @@ first wish. Briar and Dulcie feed it as far as they can. The others save until t
 second place. On the last day, nobody saves.
 
 ## How good the odds are
-The crystal ball's odds are estimates, and no single day's need be right. Animals lean toward those
-who want them least, so the ball reads each ranking that you've asked for as a hint of who your
-rivals are. Your classmates do the same. These are its average odds of going home alone on seeds 1
-to 400, as `PROGRAM=tmp/main slow/odds.py 1 400` measures them:
+The crystal ball's odds are estimates, and no single day's need be right. Neither 100.0% nor a dash is
+a promise, even if you've asked for every ranking, and each table of odds says so. The ball can't know
+a classmate's list, and classmates may reorder their lists or skip names in them.
+
+Animals lean toward those who want them least, so the ball reads each ranking that you've asked for as
+a hint of who your rivals are. Your classmates do the same. These are its average odds of going home
+alone on seeds 1 to 400, as `PROGRAM=tmp/main slow/odds.py 1 400` measures them:
 
 | You | And list | The ball says | It happens |
 |-|-|-|-|
@@ -83,7 +86,7 @@ are the same odds over the 1,000 days of five-day terms on seeds 1 to 200, as
 
 The guesses still leave some things out:
 - They have each classmate hand in her honest list, cut at random to three names or more. Real
-  classmates reorder theirs, and cut them by their tempers and by what they've learned.
+  classmates reorder theirs, skip names, and cut them by their tempers and by what they've learned.
 - On a single day, they allow only roughly for whom the classmates have fed.
 - Your classmates guess that you've fed one of your two favorites once, however much you've saved.
 - They weigh a hint by a fitted formula that rules nothing out, so some guesses have wishes that
@@ -180,7 +183,7 @@ tested.
 - A random day's seed is drawn from more than 10^15, and plays the same game again.
 - Classmates spend all their treats on a single day, and spend as the rules say in a term. They do
   hand in shortened and reordered lists.
-- The deal, the prices, the crystal ball's sums and the exit codes.
+- The deal, the prices, the crystal ball's sums and its warning, and the exit codes.
 
 The gate doesn't run the scripts in slow/, which take a minute each, so run them before a change lands.
 

@@ -195,7 +195,11 @@ pub fn crystal_ball(outlook: Outlook, lists: [List<Animal>]) -> Text {
 
   var alignments = List.filled(rows[0].size, unicode.Align.right)
   alignments[0] = :left
-  "THE CRYSTAL BALL ({day_count} guesses at what you don't know)\n{columns(rows, alignments)}"
+  """
+    THE CRYSTAL BALL ({day_count} guesses at what you don't know)
+    {columns(rows, alignments)}
+      Classmates can surprise you, so neither 100.0% nor a dash is a promise.
+    """
 }
 
 // One decimal place is exact for 200 guesses, so only what happens in all of them shows as 100%.

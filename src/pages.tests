@@ -19,6 +19,7 @@ test "the crystal ball counts each outcome, and averages the points" {
       List   Soot  Mittens  Quill  Vesper  Pudding  Wart  nobody  Points
       M S   50.0%    25.0%      -       -        -     -   25.0%     6.8
       Q         -        -      -       -        -     -  100.0%     0.0
+      Classmates can surprise you, so neither 100.0% nor a dash is a promise.
     """
 }
 
