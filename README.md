@@ -176,8 +176,9 @@ tested.
 - Hindsight is right about what honesty would have brought, and no list beats the one that it names.
 - Tempting a classmate, or feeding an animal, changes none of your guesses at anyone else's list.
 - In each row of the tables above, the ball is within 10 points over 200 single days (slow/odds.py),
-  and over 40 five-day terms (slow/term_odds.py). Whoever a known animal puts in each place wants it
-  about as often in anyone's guesses as in truth.
+  and over 40 five-day terms (slow/term_odds.py). A quick check, which runs with the other tests, holds
+  it to 15 points over 60 single days and 12 such terms (test/quick_odds.py).
+- Whoever a known animal puts in each place wants it about as often in anyone's guesses as in truth.
 - With a full or swayed notebook, a whole day takes under a second of work. It's a tenth or two.
 - Day 1 of a term is the seed's single day, and terms on nearby seeds share no days.
 - A random day's seed is drawn from more than 10^15, and plays the same game again.

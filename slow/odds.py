@@ -73,7 +73,8 @@ def going_home_alone(plan, seed, length):
     return days
 
 
-def check(default_seeds, length):
+# Over 200 days, chance alone makes a difference of about 3 points.
+def check(default_seeds, length, limit=10):
     first, last = map(int, sys.argv[1:] or default_seeds)
     errors = []
     with ThreadPoolExecutor(os.cpu_count()) as pool:
@@ -83,8 +84,7 @@ def check(default_seeds, length):
             print(f"{name}: foretold {foretold:.0f}%, happened {happened:.0f}%")
             errors.append(abs(foretold - happened))
 
-    # Over 200 days, chance alone makes a difference of about 3 points.
-    assert max(errors) < 10
+    assert max(errors) < limit
 
 
 if __name__ == "__main__":
