@@ -1509,3 +1509,24 @@ test "the ball warns of a 100% that a classmate's reordered list then spoils" wi
     expect last_day.contains("Pudding, who croaked yes and jilted you.\n    You had nobody left")
   })
 }
+
+// Types the lines at a terminal, presses Ctrl-C at the next prompt, and returns all that's printed.
+fn interrupted(arguments: Str, input: Str) -> Text {
+  process = start_command(arguments, has_terminal: true)
+  process.type_text(input)
+  expect process.wait_for_exit(1s) is none
+  process.signal(:int)
+  expect process.wait_for_exit(1s) == 130 and process.stderr() == ""
+  process.stdout()
+}
+
+test "Ctrl-C tells a random term's seed" with scenarios {
+  with_game(() => {
+    printed = interrupted("--days 5", "submit m\nnext\n")
+    expect printed.contains(
+      "What now?\nYou slip away before the term is over.\n\nTo play this again"
+    )
+    seed = printed_seed(printed.replace(" --days 5.", "."))
+    expect run_command("--seed {seed} --days 5", input: "submit m\nnext\nquit\n").stdout == printed
+  })
+}
