@@ -1530,3 +1530,29 @@ test "Ctrl-C tells a random term's seed" with scenarios {
     expect run_command("--seed {seed} --days 5", input: "submit m\nnext\nquit\n").stdout == printed
   })
 }
+
+// Each kind of prompt, and how to reach it.
+table Prompt | days: Int | lead_in: Str {
+  single_day | 1         | ""
+  first_day  | 2         | ""
+  evening    | 2         | "submit s\n"
+  last_day   | 2         | "submit s\nnext\n"
+}
+
+test "at any prompt, Ctrl-C prints just what quit does, and a half-typed line isn't played" (
+  chosen: Int?,
+  prompt: Prompt,
+  lines: [Line; 3],
+  half_typed: Ending,
+) with scenarios {
+  set_time_limit(120s)
+  with_game(() => {
+    days = "--days {prompt.days}"
+    input = "{prompt.lead_in}{lines.map(line => line.text).join("\n")}\n"
+    arguments = chosen.map(seed => "--seed {seed} {days}") else days
+    printed = interrupted(arguments, "{input}{half_typed.text}")
+    seed = printed_seed(printed.replace(" {days}.", "."))
+    expect chosen is none or chosen == seed
+    expect run_command("--seed {seed} {days}", input: "{input}quit\n").stdout == printed
+  })
+}
