@@ -27,6 +27,7 @@ None.
     just as if I'd never made it, whatever I asked in between.
 18. `undo` returns just what I paid, never makes a ranking free to see, and never touches a classmate's
     treats or purchases.
+19. Once the seed is printed, no more of the game is played.
 
 ## Other rules
 The owner has settled these three readings of the spec.
@@ -71,6 +72,11 @@ The rest are the program's own.
 - A list names at least one animal, and none twice. A line that can't be understood costs nothing.
 - `quit`, or the end of the input, ends the game with no matching and exit code 0. A bad option or
   unreadable input exits with 2, and prints no seed.
+- At any prompt, Ctrl-C prints just what `quit` prints there, and the game ends within a second, by
+  SIGINT. An answer that's being worked out is finished first, and lines that were typed ahead aren't
+  played. If that answer ends the game, the seed is printed once, and the shell still sees SIGINT.
+- A game that's still running two seconds after Ctrl-C, as when nobody reads its output, is killed
+  without its seed. So is one that gets a second Ctrl-C, a fifth of a second or more after the first.
 - A random day's seed is any number from 0 to 2^63 - 2, which is too many to search for a notebook.
 
 These are for a term. A single day has no `standings` or `next`.

@@ -29,8 +29,8 @@ You can feed or tempt, `try` the odds, and `undo` if you don't like them. Each `
 more feeding or tempting, however many asks came after it. An `ask` is final, since you've seen the
 ranking. Once your list is in, the whole day's spending is final.
 
-The last line tells you the day's seed, once you've handed in a list or left. With that seed, the
-same typed lines play the same game again.
+The last line tells you the day's seed, once you've handed in a list or left, by `quit`, Ctrl-D or
+Ctrl-C. With that seed, the same typed lines play the same game again.
 
 A name's first letter will do. On day 7, honesty gets you Wart, your third choice, but this list
 keeps Quill, your second:
@@ -122,7 +122,8 @@ that she guesses with.
 - No command takes back an `ask`, so a ranking that you've seen stays paid for.
 - A day is dealt only after the one before it has been scored, and its deal depends on nothing but
   the seed and its number.
-- The line with the seed is printed only after the game has ended.
+- The line with the seed is printed at most once, only after the game has ended, and no more is played
+  after it.
 
 These parts of keeping a secret are only tested:
 - Each morning's page shows your notebook and nobody else's. Until you hand in a list, nothing else is
@@ -182,6 +183,8 @@ tested.
 - With a full or swayed notebook, a whole day takes under a second of work. It's a tenth or two.
 - Day 1 of a term is the seed's single day, and terms on nearby seeds share no days.
 - A random day's seed is drawn from more than 10^15, and plays the same game again.
+- Ctrl-C prints just what `quit` does, and ends the game within a second of the answer in hand, as an
+  interrupted program. test/ctrl_c.py checks this at a real terminal.
 - Classmates spend all their treats on a single day, and spend as the rules say in a term. They do
   hand in shortened and reordered lists.
 - The deal, the prices, the crystal ball's sums and its warning, and the exit codes.

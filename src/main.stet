@@ -4,6 +4,8 @@
 // prints.
 import cli
 import io
+import sockets
+import tasks
 import ./answers
 import ./cast { player }
 import ./ceremony
@@ -21,6 +23,10 @@ data Options {
 
 Options is cli.Cli { seed as "--seed N", days as "--days N" }
 
+// After Ctrl-C, there's a second to finish an answer and one to leave. A game that's still running
+// then, as when nobody reads what it prints, is killed.
+const time_to_leave = 2s
+
 fn main() -> u8 {
   // The seed would deal every day again, so it's told only once the game has been played to its
   // end.
@@ -28,14 +34,26 @@ fn main() -> u8 {
   claim play_term.calls.size <= 1
   claim never uses Console except [cli.read, cli.report, play_term, tell_seed]
 
+  // A game that has ended, in whatever way, has its seed told just once.
+  claim after play_term(played, length) returned _ { tell_seed(played, length) called }
+  claim tell_seed.calls.size <= 1
+
   options = cli.read<Options>("familiars") catch e { return cli.report(e) }
 
   // There have to be too many random days for anyone to search them for her notebook.
   seed = options.seed else Random.below(Int.max_value())
-  play_term(seed, options.days) catch e { return io.report(2, "familiars: {e}") }
-  tell_seed(seed, options.days)
+  (exit_code, received) = sockets.until_signal([:int], time_to_leave, () => {
+    play_term(seed, options.days) catch e { return io.report(2, "familiars: {e}") }
+    tell_seed(seed, options.days)
 
-  0
+    // From here on, Ctrl-C would lose whatever was still waiting to be written.
+    _ = Stdout.flush()
+    0
+  })
+
+  // The shell has to see that the game was interrupted, even if it had just ended anyway.
+  if received is some(signal) { Signals.exit_with_signal(signal) }
+  exit_code
 }
 
 fn tell_seed(seed: Int, length: Length) {
@@ -47,6 +65,9 @@ fn tell_seed(seed: Int, length: Length) {
 fn play_term(seed: Int, length: Length) {
   claim never uses Console except [play, wait_for_morning, give_cauldron, slip_away]
   claim tell_seed never called
+
+  // Every prompt heeds Ctrl-C.
+  claim never uses io.Reader.read_line except [next_line]
 
   // The first day begins a new term, and each other follows from the evening before it.
   claim before Day.new(dealt_from, so_far) {
@@ -91,7 +112,7 @@ fn play(take day: Day, edit input: io.Reader) -> Term? {
 
   loop {
     Console.print(pages.prompt(day.treats_left(player)))
-    line = try input.read_line()
+    line = try next_line(edit input)
     parsed = commands.parse(line.utf8_lossy(), day.term) catch mistake {
       say(mistake.message())
       continue
@@ -114,7 +135,7 @@ fn play(take day: Day, edit input: io.Reader) -> Term? {
 fn wait_for_morning(term: Term, edit input: io.Reader) -> Bool {
   loop {
     Console.print("Type next for day {term.today()}.")
-    line = input.read_line() else return false
+    line = next_line(edit input) else return false
     command = commands.parse(line.utf8_lossy(), term) catch _ { continue }
     if command == :quit { return false }
     if command == :next { break }
@@ -122,6 +143,14 @@ fn wait_for_morning(term: Term, edit input: io.Reader) -> Bool {
 
   Console.print("")
   true
+}
+
+// Returns none at the end of the input, or after Ctrl-C.
+fn next_line(edit input: io.Reader) -> List<u8>? {
+  line = input.read_line() catch io.Error { reason: :canceled, .. } { return none }
+
+  // A line that was typed ahead is read without a wait, and only a wait notices Ctrl-C.
+  if tasks.yield_now() { line } else { none }
 }
 
 fn give_cauldron(term: Term) {

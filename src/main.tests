@@ -356,14 +356,6 @@ test "a bad option prints no seed" with scenarios {
   })
 }
 
-test "a reader that goes away ends the game with 141" with scenarios {
-  with_game(() => {
-    process = start_command("--seed 7")
-    process.close_output()
-    expect process.wait_for_exit(1m) == 141
-  })
-}
-
 // All that comes before a term's first prompt.
 fn term_opening(days: Int, wishes: Str) -> Text {
   about_the_term = """

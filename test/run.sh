@@ -70,3 +70,12 @@ status=0
 [ "$status" = 2 ] || { echo "expected exit code 2, but got $status"; exit 1; }
 expect_text 'familiars: "standard input"'
 if grep -q seed out; then echo "a day that didn't end printed its seed"; exit 1; fi
+
+# A reader that goes away ends the game with 141. The simulated machine can't show that, since there
+# a closed pipe doesn't end a program that catches Ctrl-C.
+{
+  status=0
+  yes look | timeout 30 "$PROGRAM" --seed 7 || status=$?
+  echo "$status" > status
+} | head -n 1 > out
+[ "$(cat status)" = 141 ] || { echo "expected exit code 141, but got $(cat status)"; exit 1; }
