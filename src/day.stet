@@ -336,29 +336,6 @@ pub proof fn undo_looks_past_asks(day: Day, subject: Subject) {
       identical(undone_last, asked_last)
     }
   }
-
-  ask: Purchase = :ask(subject)
-  bought = day.purchases[player]
-  if day.after(player, ask) returns asked {
-    if day.after_undo() returns undone {
-      prove asked.purchases[player] == bought + [ask]
-      prove asked.wishes == day.wishes
-      prove asked.purchases[player].find_last_where(sway => sway is :feed(_) | :tempt(_, _))
-        == bought.find_last_where(sway => sway is :feed(_) | :tempt(_, _))
-      prove undone.knows(player, subject) == day.knows(player, subject)
-      prove undone.refusal(player, ask) is none
-      if asked.after_undo() returns undone_last {
-        if undone.after(player, ask) returns asked_last {
-          prove asked_last.purchases[player] == undone.purchases[player] + [ask]
-          prove undone_last.purchases[player] == undone.purchases[player] + [ask]
-          prove undone_last.purchases == asked_last.purchases
-          prove undone_last.wishes.animals == asked_last.wishes.animals
-          prove undone_last.wishes.apprentices == asked_last.wishes.apprentices
-          prove identical(undone_last, asked_last)
-        }
-      }
-    }
-  }
 }
 
 // The two days may differ in every ranking that this apprentice hasn't paid for.
