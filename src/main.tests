@@ -3,9 +3,9 @@ import server/scenarios { run_command, start_command }
 
 fn with_game(scene: fn()) { scenarios.run(main, autostart: false, scene) }
 
-// Plays the day with seed 7, and returns all that's printed.
-fn transcript(input: Str) -> Text {
-  run = run_command("--seed 7", input: input)
+// Plays a game that has to end with no error, and returns all that's printed.
+fn transcript(arguments: Str, input: Str) -> Text {
+  run = run_command(arguments, input: input)
   expect run.exit_code == 0 and run.stderr == ""
   run.stdout
 }
@@ -14,14 +14,16 @@ fn slipping_away(seed: Int) -> Text {
   "You slip away without handing in a list.\n\nTo play this again, use --seed {seed}.\n"
 }
 
-fn printed_seed(printed: Str) -> Int {
-  last_words = printed.cut_text("\n\nTo play this again, use --seed ").1
-  last_words?.strip_suffix(".\n")?.to_int() else panic("the last line doesn't have the seed")
+// Reads the seed from the last line of a game that has this many days.
+fn printed_seed(printed: Str, days: Int) -> Int {
+  options = printed.cut_text("\n\nTo play this again, use --seed ").1
+  after_seed = if days == 1 { ".\n" } else { " --days {days}.\n" }
+  options?.strip_suffix(after_seed)?.to_int() else panic("the last line doesn't have the seed")
 }
 
 test "a list is handed in, matched and scored" with scenarios {
   with_game(() => {
-    printed = transcript("submit wart soot\n")
+    printed = transcript("--seed 7", "submit wart soot\n")
     expect printed.contains("THE LISTS\n  You      Wart, Soot (shortened)\n")
     expect printed.contains("THE PROPOSALS\n  You proposed to Wart, who croaked yes.\n")
     expect printed.contains("The Silver Broom goes to")
@@ -30,7 +32,7 @@ test "a list is handed in, matched and scored" with scenarios {
 
 test "README.md's example is true" with scenarios {
   with_game(() => {
-    printed = transcript("submit Pudding Quill\n")
+    printed = transcript("--seed 7", "submit Pudding Quill\n")
     expect printed.contains("You         Quill the owl     2nd")
     expect printed.contains("Honesty would have brought you Wart (5 points).")
   })
@@ -38,7 +40,8 @@ test "README.md's example is true" with scenarios {
 
 test "treats reveal and sway rankings, and the animal hands in its new one" with scenarios {
   with_game(() => {
-    printed = transcript("feed p\nask p\nfeed p\nask a\nfeed p\ntempt a s\nlook\nsubmit p\n")
+    printed =
+      transcript("--seed 7", "feed p\nask p\nfeed p\nask a\nfeed p\ntempt a s\nlook\nsubmit p\n")
     for line in [
       "You can't sway a stranger. First ask Pudding.\n\nYou have 5 treats.",
       "Pudding takes the treat and confides: Edith, Briar, Agnes, Cora, Dulcie, You.",
@@ -56,17 +59,18 @@ test "treats reveal and sway rankings, and the animal hands in its new one" with
 
 test "the crystal ball is free, and changes nothing" with scenarios {
   with_game(() => {
-    printed = transcript("try\ntry q p\nsubmit q\n")
+    printed = transcript("--seed 7", "try\ntry q p\nsubmit q\n")
     expect printed.contains("\n  P Q W S V M  ") and printed.contains("\n  Q P  ")
     expect printed.count("You have 5 treats.") == 3
-    expect printed.cut_text("THE TREATS").1 == transcript("submit q\n").cut_text("THE TREATS").1
+    expect printed.cut_text("THE TREATS").1
+      == transcript("--seed 7", "submit q\n").cut_text("THE TREATS").1
   })
 }
 
 test "the same notebook gives the same odds, however it was filled" with scenarios {
   with_game(() => {
-    first = transcript("ask p\nfeed p\nask w\nask a\ntry\n")
-    second = transcript("ask a\ntry q\nask w\nfeed p\nask p\ntry\nfeed p\nlook\ntry\n")
+    first = transcript("--seed 7", "ask p\nfeed p\nask w\nask a\ntry\n")
+    second = transcript("--seed 7", "ask a\ntry q\nask w\nfeed p\nask p\ntry\nfeed p\nlook\ntry\n")
     expect first.split_text("THE CRYSTAL BALL").last()
       == second.split_text("THE CRYSTAL BALL").last()
   })
@@ -75,7 +79,7 @@ test "the same notebook gives the same odds, however it was filled" with scenari
 test "the crystal ball doesn't promise an animal that one of its own guesses loses" with scenarios {
   with_game(() => {
     (seed, odds) = each((918, "- - - 98.5% - - 1.5% 3.0"), (9061, "- - - - - 99.5% 0.5% 1.0"))
-    printed = run_command("--seed {seed}", input: "ask v\nask e\ntry v\nsubmit v\n").stdout
+    printed = transcript("--seed {seed}", "ask v\nask e\ntry v\nsubmit v\n")
     row = printed.lines().first_where(line => line.starts_with("  V  ")) else panic("no odds")
     expect row.words().list().join(" ") == "V {odds}"
     expect printed.contains("You had nobody left to ask.")
@@ -102,13 +106,13 @@ test "before a list is in, only the opening, the prompts and the answers are pri
     }
 
     expected.add("You have 0 treats. What now?\n{slipping_away(7)}")
-    expect transcript(lines.join("\n")) == expected
+    expect transcript("--seed 7", lines.join("\n")) == expected
   })
 }
 
 test "a mistake is explained, and the day goes on" with scenarios {
   with_game(() => {
-    printed = transcript("dance\n\nsubmit soot soot\nsubmit soot")
+    printed = transcript("--seed 7", "dance\n\nsubmit soot soot\nsubmit soot")
     expect printed.contains("There's no command \"dance\".")
     expect printed.contains("Soot can be on your list only once.")
     expect printed.contains("THE SCORES")
@@ -117,14 +121,14 @@ test "a mistake is explained, and the day goes on" with scenarios {
 
 test "quitting, or the end of the input, hands in nothing" with scenarios {
   with_game(() => {
-    printed = transcript(each("", "quit\nsubmit soot\n"))
+    printed = transcript("--seed 7", each("", "quit\nsubmit soot\n"))
     expect printed.ends_with("What now?\n{slipping_away(7)}")
   })
 }
 
 test "the first line doesn't give the seed away" with scenarios {
   with_game(() => {
-    printed = run_command(each("", "--seed 7"), input: "quit\n").stdout
+    printed = transcript(each("", "--seed 7"), "quit\n")
     expect printed.lines()[0] == "REGISTRATION DAY FOR FAMILIARS"
   })
 }
@@ -159,31 +163,23 @@ test "whatever is typed, the seed is told only once the day is over, and plays i
   set_time_limit(120s)
   with_game(() => {
     input = "{lines.map(line => line.text).join("\n")}\n{ending.text}"
-    printed = run_command(chosen.map(seed => "--seed {seed}") else "", input: input).stdout
-    seed = printed_seed(printed)
+    printed = transcript(chosen.map(seed => "--seed {seed}") else "", input)
+    seed = printed_seed(printed, days: 1)
     day_itself = printed.trim_suffix("\nTo play this again, use --seed {seed}.\n")
     expect chosen is none or chosen == seed
     expect not day_itself.contains("seed")
 
     // The odds have short numbers.
     if "{seed}".size > 3 { expect not day_itself.contains("{seed}") }
-    expect run_command("--seed {seed}", input: input).stdout == printed
+    expect transcript("--seed {seed}", input) == printed
   })
 }
 
 // If there were only 10^15 days, all twenty would be among them.
 test "there are too many random days to search for a notebook" with scenarios {
   with_game(() => {
-    seeds = List.filled_by(20, _ => printed_seed(run_command("").stdout))
+    seeds = List.filled_by(20, _ => printed_seed(transcript("", ""), days: 1))
     expect Set.of(seeds).size == 20 and seeds.any(seed => seed >= 1_000_000_000_000_000)
-  })
-}
-
-test "a random day prints the seed that plays it again" with scenarios {
-  with_game(() => {
-    first = run_command("", input: "submit soot\n").stdout
-    seed = printed_seed(first)
-    expect run_command("--seed {seed}", input: "submit soot\n").stdout == first
   })
 }
 
@@ -225,9 +221,8 @@ fn opening(wishes: Str) -> Text {
 
 test "a day that's left at once ends with its seed" with scenarios {
   with_game(() => {
-    run = run_command("--seed 7", input: "quit\n")
-    expect run.exit_code == 0
-    expect run.stdout == """
+    printed = transcript("--seed 7", "quit\n")
+    expect printed == """
       {opening("Pudding, Quill, Wart, Soot, Vesper, Mittens")}
 
       You have 5 treats. What now?
@@ -241,9 +236,8 @@ test "a day that's left at once ends with its seed" with scenarios {
 
 test "a day whose input runs out ends with its seed" with scenarios {
   with_game(() => {
-    run = run_command("--seed 918", input: "ask v\nfeed v\nask e\ntempt e w\nlook\n")
-    expect run.exit_code == 0
-    expect run.stdout == """
+    printed = transcript("--seed 918", "ask v\nfeed v\nask e\ntempt e w\nlook\n")
+    expect printed == """
       {opening("Pudding, Soot, Mittens, Vesper, Quill, Wart")}
 
       You have 5 treats. What now?
@@ -284,9 +278,8 @@ test "a day whose input runs out ends with its seed" with scenarios {
 
 test "a negative seed is played and told" with scenarios {
   with_game(() => {
-    run = run_command("--seed -5", input: "submit\nsubmit Soot Soot\nrules\nquit\n")
-    expect run.exit_code == 0
-    expect run.stdout == """
+    printed = transcript("--seed -5", "submit\nsubmit Soot Soot\nrules\nquit\n")
+    expect printed == """
       {opening("Quill, Mittens, Pudding, Vesper, Wart, Soot")}
 
       You have 5 treats. What now?
@@ -329,9 +322,8 @@ test "a negative seed is played and told" with scenarios {
 
 test "a long seed is played and told" with scenarios {
   with_game(() => {
-    run = run_command("--seed 987654321098765", input: "ask Mittens\nask Agnes\nquit\n")
-    expect run.exit_code == 0
-    expect run.stdout == """
+    printed = transcript("--seed 987654321098765", "ask Mittens\nask Agnes\nquit\n")
+    expect printed == """
       {opening("Wart, Soot, Mittens, Pudding, Quill, Vesper")}
 
       You have 5 treats. What now?
@@ -374,9 +366,8 @@ fn term_opening(days: Int, wishes: Str) -> Text {
 
 test "a term has its own opening, standings and rules" with scenarios {
   with_game(() => {
-    run = run_command("--days 3 --seed 7", input: "standings\nrules\nnext\nquit\n")
-    expect run.exit_code == 0
-    expect run.stdout == """
+    printed = transcript("--days 3 --seed 7", "standings\nrules\nnext\nquit\n")
+    expect printed == """
       {term_opening(3, "Pudding, Quill, Wart, Soot, Vesper, Mittens")}
 
       You have 5 treats. What now?
@@ -430,12 +421,9 @@ test "a term has its own opening, standings and rules" with scenarios {
 
 test "the standings don't show today's spending" with scenarios {
   with_game(() => {
-    run = run_command(
-      "--seed 33 --days 2",
-      input: "ask Wart\nask Quill\nask Pudding\nask Vesper\nstandings\n",
-    )
-    expect run.exit_code == 0
-    expect run.stdout == """
+    printed =
+      transcript("--seed 33 --days 2", "ask Wart\nask Quill\nask Pudding\nask Vesper\nstandings\n")
+    expect printed == """
       {term_opening(2, "Quill, Pudding, Mittens, Wart, Soot, Vesper")}
 
       You have 5 treats. What now?
@@ -471,12 +459,11 @@ test "the standings don't show today's spending" with scenarios {
 
 test "nobody can borrow from a later day" with scenarios {
   with_game(() => {
-    run = run_command(
+    printed = transcript(
       "--seed -40 --days 30",
-      input: "ask Vesper\nfeed Vesper\nfeed Vesper\nfeed Vesper\nquit\n",
+      "ask Vesper\nfeed Vesper\nfeed Vesper\nfeed Vesper\nquit\n",
     )
-    expect run.exit_code == 0
-    expect run.stdout == """
+    expect printed == """
       {term_opening(30, "Vesper, Pudding, Quill, Wart, Soot, Mittens")}
 
       You have 5 treats. What now?
@@ -503,9 +490,9 @@ test "nobody can borrow from a later day" with scenarios {
 test "a term of one day is the single day" with scenarios {
   with_game(() => {
     input = "standings\nnext\nsubmit Pudding Quill\n"
-    run = run_command("--seed 7 --days 1", input: input)
-    expect run.exit_code == 0 and run.stdout == transcript(input)
-    expect run.stdout == """
+    printed = transcript("--seed 7 --days 1", input)
+    expect printed == transcript("--seed 7", input)
+    expect printed == """
       {opening("Pudding, Quill, Wart, Soot, Vesper, Mittens")}
 
       You have 5 treats. What now?
@@ -588,10 +575,10 @@ test "a term can't have any other length" with scenarios {
 test "between days, only next and quit do anything" with scenarios {
   with_game(() => {
     input = "submit p\n\nstandings\nask p\nsubmit p\ndance\n{each("", "quit\nnext\n")}"
-    run = run_command("--seed 7 --days 3", input: input)
+    printed = transcript("--seed 7 --days 3", input)
     prompts = "Type next for day 2.\n".repeat(6)
-    expect run.exit_code == 0 and run.stdout.count("THE STANDINGS") == 1
-    expect run.stdout.ends_with("""
+    expect printed.count("THE STANDINGS") == 1
+    expect printed.ends_with("""
 
 
       {prompts}You slip away before the term is over.
@@ -604,13 +591,13 @@ test "between days, only next and quit do anything" with scenarios {
 
 test "a term goes from evening to morning, and ends with the Golden Cauldron" with scenarios {
   with_game(() => {
-    run = run_command("--seed 7 --days 2", input: "ask p\nsubmit p\nnext\nsubmit s\nnext\n")
-    expect run.exit_code == 0 and run.stdout.count("The Silver Broom goes to") == 2
-    expect run.stdout.count("IN HINDSIGHT") == 2 and run.stdout.count("COMMANDS") == 1
-    expect run.stdout.contains("\n\nType next for day 2.\n\nDAY 2 OF 2\n\nYOUR NOTEBOOK")
-    expect run.stdout.contains("  Wart the toad     ?\n\nYou have 9 treats. What now?\nTHE TREATS")
+    printed = transcript("--seed 7 --days 2", "ask p\nsubmit p\nnext\nsubmit s\nnext\n")
+    expect printed.count("The Silver Broom goes to") == 2
+    expect printed.count("IN HINDSIGHT") == 2 and printed.count("COMMANDS") == 1
+    expect printed.contains("\n\nType next for day 2.\n\nDAY 2 OF 2\n\nYOUR NOTEBOOK")
+    expect printed.contains("  Wart the toad     ?\n\nYou have 9 treats. What now?\nTHE TREATS")
     last_words =
-      run.stdout.cut_text(".\n\nTHE STANDINGS (2 of 2 days played)\n").1 else panic("no standings")
+      printed.cut_text(".\n\nTHE STANDINGS (2 of 2 days played)\n").1 else panic("no standings")
     expect last_words.lines()[7..] == [
       "",
       "The Golden Cauldron goes to {last_words.lines()[1].words().get(1) else "nobody"}.",
@@ -628,21 +615,20 @@ test "whatever is typed, the seed is told only once the term is over, and plays 
   with_game(() => {
     typed = days.map(lines => lines.map(line => line.text).join("\n"))
     input = "{typed[0]}\nsubmit s\nnext\nstandings\n{typed[1]}\n{ending.text}"
-    printed = run_command("--days 2", input: input).stdout
-    seed = printed_seed(printed.replace(" --days 2.", "."))
+    printed = transcript("--days 2", input)
+    seed = printed_seed(printed, days: 2)
     term_itself = printed.trim_suffix("\nTo play this again, use --seed {seed} --days 2.\n")
     expect not term_itself.contains("seed")
     if "{seed}".size > 3 { expect not term_itself.contains("{seed}") }
     expect term_itself.contains("The Golden Cauldron goes to") == (ending == :submit)
-    expect run_command("--seed {seed} --days 2", input: input).stdout == printed
+    expect transcript("--seed {seed} --days 2", input) == printed
   })
 }
 
 test "undo takes back a feeding, and returns its treats" with scenarios {
   with_game(() => {
-    run = run_command("--seed 7", input: "ask Quill\nfeed Quill\nundo\nlook\nquit\n")
-    expect run.exit_code == 0
-    expect run.stdout == """
+    printed = transcript("--seed 7", "ask Quill\nfeed Quill\nundo\nlook\nquit\n")
+    expect printed == """
       {opening("Pudding, Quill, Wart, Soot, Vesper, Mittens")}
 
       You have 5 treats. What now?
@@ -680,13 +666,12 @@ test "undo takes back a feeding, and returns its treats" with scenarios {
 
 test "undo goes back one tempting at a time" with scenarios {
   with_game(() => {
-    run = run_command(
+    printed = transcript(
       "--seed 7",
-      input: "ask Agnes\ntempt Agnes Wart\ntempt Agnes Wart\ntempt Agnes Pudding\nundo\nlook\n"
+      "ask Agnes\ntempt Agnes Wart\ntempt Agnes Wart\ntempt Agnes Pudding\nundo\nlook\n"
         + "undo\ntempt Agnes Soot\nundo\nundo\nquit\n",
     )
-    expect run.exit_code == 0
-    expect run.stdout == """
+    expect printed == """
       {opening("Pudding, Quill, Wart, Soot, Vesper, Mittens")}
 
       You have 5 treats. What now?
@@ -742,9 +727,8 @@ test "undo goes back one tempting at a time" with scenarios {
 
 test "undo says so when nothing has been bought" with scenarios {
   with_game(() => {
-    run = run_command("--seed 918", input: "undo\nfeed Soot\nundo\nhelp\nquit\n")
-    expect run.exit_code == 0
-    expect run.stdout == """
+    printed = transcript("--seed 918", "undo\nfeed Soot\nundo\nhelp\nquit\n")
+    expect printed == """
       {opening("Pudding, Soot, Mittens, Vesper, Quill, Wart")}
 
       You have 5 treats. What now?
@@ -778,13 +762,12 @@ test "undo says so when nothing has been bought" with scenarios {
 test "undo looks past mistakes and refusals, and the same thing can be bought again"
     with scenarios {
   with_game(() => {
-    run = run_command(
+    printed = transcript(
       "--seed 7",
-      input: "ask Pudding\nfeed Pudding\nfeed Pudding\nfeed Pudding\nfede Pudding\n"
+      "ask Pudding\nfeed Pudding\nfeed Pudding\nfeed Pudding\nfede Pudding\n"
         + "UNDO that\nfeed Pudding\nundo\nundo\nquit\n",
     )
-    expect run.exit_code == 0
-    expect run.stdout == """
+    expect printed == """
       {opening("Pudding, Quill, Wart, Soot, Vesper, Mittens")}
 
       You have 5 treats. What now?
@@ -825,12 +808,11 @@ test "undo looks past mistakes and refusals, and the same thing can be bought ag
 
 test "what was taken back isn't in the ceremony" with scenarios {
   with_game(() => {
-    run = run_command(
+    printed = transcript(
       "--seed 7",
-      input: "ask Pudding\nask Dulcie\ntempt Dulcie Soot\nfeed Pudding\nundo\nsubmit Pudding Quill\n",
+      "ask Pudding\nask Dulcie\ntempt Dulcie Soot\nfeed Pudding\nundo\nsubmit Pudding Quill\n",
     )
-    expect run.exit_code == 0
-    expect run.stdout == """
+    expect printed == """
       {opening("Pudding, Quill, Wart, Soot, Vesper, Mittens")}
 
       You have 5 treats. What now?
@@ -915,13 +897,12 @@ test "what was taken back isn't in the ceremony" with scenarios {
 
 test "treats that were taken back are kept, and a day that's handed in is final" with scenarios {
   with_game(() => {
-    run = run_command(
+    printed = transcript(
       "--seed 7 --days 2",
-      input: "ask Quill\nfeed Quill\nfeed Quill\nundo\nsubmit Pudding Quill\n"
+      "ask Quill\nfeed Quill\nfeed Quill\nundo\nsubmit Pudding Quill\n"
         + "undo\nnext\nundo\nstandings\nquit\n",
     )
-    expect run.exit_code == 0
-    expect run.stdout == """
+    expect printed == """
       {term_opening(2, "Pudding, Quill, Wart, Soot, Vesper, Mittens")}
 
       You have 5 treats. What now?
@@ -1052,19 +1033,19 @@ test "an ask can't be taken back, and the refusal names the latest" with scenari
       ("ask q\nfeed q\nask a\nundo\n", "Agnes"),
     )
     refusal = "You can't take back asking {name}, since you've seen the ranking."
-    printed = transcript("{before}undo\nundo\nlook\nsubmit q\n")
+    printed = transcript("--seed 7", "{before}undo\nundo\nlook\nsubmit q\n")
 
     // A blank line only repeats the prompt.
     expect printed.count(refusal) == 2
-    expect printed.replace("{refusal}\n\n", "") == transcript("{before}\n\nlook\nsubmit q\n")
+    expect printed.replace("{refusal}\n\n", "")
+      == transcript("--seed 7", "{before}\n\nlook\nsubmit q\n")
   })
 }
 
 test "undo looks past an ask, which stays in the notebook" with scenarios {
   with_game(() => {
-    run = run_command("--seed 7", input: "ask p\nfeed p\nask q\nundo\nundo\nlook\nquit\n")
-    expect run.exit_code == 0
-    expect run.stdout == """
+    printed = transcript("--seed 7", "ask p\nfeed p\nask q\nundo\nundo\nlook\nquit\n")
+    expect printed == """
       {opening("Pudding, Quill, Wart, Soot, Vesper, Mittens")}
 
       You have 5 treats. What now?
@@ -1109,13 +1090,12 @@ test "undo looks past an ask, which stays in the notebook" with scenarios {
 test "the ceremony has every ask in its order, and nothing that was undone past one"
     with scenarios {
   with_game(() => {
-    run = run_command(
+    printed = transcript(
       "--seed 7",
-      input: "ask Pudding\nfeed Pudding\nask Dulcie\ntempt Dulcie Soot\nundo\nundo\n"
+      "ask Pudding\nfeed Pudding\nask Dulcie\ntempt Dulcie Soot\nundo\nundo\n"
         + "ask Quill\ntempt Dulcie Soot\nsubmit Pudding Quill\n",
     )
-    expect run.exit_code == 0
-    expect run.stdout == """
+    expect printed == """
       {opening("Pudding, Quill, Wart, Soot, Vesper, Mittens")}
 
       You have 5 treats. What now?
@@ -1209,13 +1189,12 @@ test "the ceremony has every ask in its order, and nothing that was undone past 
 
 test "in a term, undo goes back past several asks, and the rules say so" with scenarios {
   with_game(() => {
-    run = run_command(
+    printed = transcript(
       "--seed 7 --days 3",
-      input: "submit Pudding Quill\nnext\nask Agnes\ntempt Agnes Wart\nask Quill\nfeed Quill\n"
+      "submit Pudding Quill\nnext\nask Agnes\ntempt Agnes Wart\nask Quill\nfeed Quill\n"
         + "ask Soot\nask Briar\nundo\nundo\nundo\nfeed Soot\nlook\nrules\nquit\n",
     )
-    expect run.exit_code == 0
-    expect run.stdout.ends_with("""
+    expect printed.ends_with("""
       DAY 2 OF 3
 
       YOUR NOTEBOOK (true wishes, best first)
@@ -1315,9 +1294,8 @@ test "in a term, undo goes back past several asks, and the rules say so" with sc
 
 test "each table of odds ends by saying that it's no promise" with scenarios {
   with_game(() => {
-    run = run_command("--seed 7", input: "try\ntry Quill Wart\ntry Quill Quill\nquit\n")
-    expect run.exit_code == 0
-    expect run.stdout == """
+    printed = transcript("--seed 7", "try\ntry Quill Wart\ntry Quill Quill\nquit\n")
+    expect printed == """
       {opening("Pudding, Quill, Wart, Soot, Vesper, Mittens")}
 
       You have 5 treats. What now?
@@ -1352,13 +1330,12 @@ test "each table of odds ends by saying that it's no promise" with scenarios {
 test "the odds and the standings are as if a feeding behind two asks was never made"
     with scenarios {
   with_game(() => {
-    run = run_command(
+    printed = transcript(
       "--seed 7 --days 2",
-      input: "ask Quill\nfeed Quill\nask Pudding\nask Wart\nundo\ntry Pudding Quill\n"
+      "ask Quill\nfeed Quill\nask Pudding\nask Wart\nundo\ntry Pudding Quill\n"
         + "submit Pudding Quill\nundo\nnext\nundo\nquit\n",
     )
-    expect run.exit_code == 0
-    expect run.stdout == """
+    expect printed == """
       {term_opening(2, "Pudding, Quill, Wart, Soot, Vesper, Mittens")}
 
       You have 5 treats. What now?
@@ -1483,9 +1460,8 @@ test "the ball warns of a 100% that a classmate's reordered list then spoils" wi
   with_game(() => {
     asks = "msvqwpabcde".char_list().map(initial => "ask {initial}\n").join("")
     input = "submit m\nnext\nsubmit m\nnext\n{asks}try p\nsubmit p\n"
-    run = run_command("--seed 86 --days 3", input: input)
-    expect run.exit_code == 0
-    expect run.stdout.contains("""
+    printed = transcript("--seed 86 --days 3", input)
+    expect printed.contains("""
       THE CRYSTAL BALL (200 guesses at what you don't know)
         List  Pudding  Mittens  Quill  Soot  Vesper  Wart  nobody  Points
         P      100.0%        -      -     -       -     -       -    10.0
@@ -1494,7 +1470,7 @@ test "the ball warns of a 100% that a classmate's reordered list then spoils" wi
       You have 4 treats. What now?
       """)
 
-    last_day = run.stdout.cut_text("DAY 3 OF 3").1 else panic("no third day")
+    last_day = printed.cut_text("DAY 3 OF 3").1 else panic("no third day")
     expect last_day.contains(
       "Dulcie   Vesper, Soot, Quill, Pudding, Mittens (shortened and reordered)"
     )
@@ -1518,8 +1494,8 @@ test "Ctrl-C tells a random term's seed" with scenarios {
     expect printed.contains(
       "What now?\nYou slip away before the term is over.\n\nTo play this again"
     )
-    seed = printed_seed(printed.replace(" --days 5.", "."))
-    expect run_command("--seed {seed} --days 5", input: "submit m\nnext\nquit\n").stdout == printed
+    seed = printed_seed(printed, days: 5)
+    expect transcript("--seed {seed} --days 5", "submit m\nnext\nquit\n") == printed
   })
 }
 
@@ -1543,8 +1519,8 @@ test "at any prompt, Ctrl-C prints just what quit does, and a half-typed line is
     input = "{prompt.lead_in}{lines.map(line => line.text).join("\n")}\n"
     arguments = chosen.map(seed => "--seed {seed} {days}") else days
     printed = interrupted(arguments, "{input}{half_typed.text}")
-    seed = printed_seed(printed.replace(" {days}.", "."))
+    seed = printed_seed(printed, prompt.days)
     expect chosen is none or chosen == seed
-    expect run_command("--seed {seed} {days}", input: "{input}quit\n").stdout == printed
+    expect transcript("--seed {seed} {days}", "{input}quit\n") == printed
   })
 }
