@@ -1,5 +1,9 @@
 // These tests run the real main on a simulated machine.
 import server/scenarios { run_command, start_command }
+import ./games/expected {
+  day_rules, help_page, new_notebook, opening, seed_7_wishes, slipping_away, term_opening,
+  term_rules,
+}
 
 fn with_game(scene: fn()) { scenarios.run(main, autostart: false, scene) }
 
@@ -8,10 +12,6 @@ fn transcript(arguments: Str, input: Str) -> Text {
   run = run_command(arguments, input: input)
   expect run.exit_code == 0 and run.stderr == ""
   run.stdout
-}
-
-fn slipping_away(seed: Int) -> Text {
-  "You slip away without handing in a list.\n\nTo play this again, use --seed {seed}.\n"
 }
 
 // Reads the seed from the last line of a game that has this many days.
@@ -183,47 +183,11 @@ test "there are too many random days to search for a notebook" with scenarios {
   })
 }
 
-// All that comes before the first prompt, for a player who has these wishes.
-fn opening(wishes: Str) -> Text {
-  """
-    REGISTRATION DAY FOR FAMILIARS
-
-    Six apprentices, six animals, and a Silver Broom for the best match. You score
-    10, 7, 5, 3, 2 or 1 by how much you truly wish for your familiar, and 0 if you
-    have none. But the list that you hand in needn't be honest. Name every animal,
-    and they may pass you down to your last choice as they trade up. Name too few,
-    and you may go home alone.
-
-    YOUR NOTEBOOK (true wishes, best first)
-      You               {wishes}
-      Agnes             ?
-      Briar             ?
-      Cora              ?
-      Dulcie            ?
-      Edith             ?
-      Mittens the cat   ?
-      Soot the cat      ?
-      Quill the owl     ?
-      Vesper the owl    ?
-      Pudding the toad  ?
-      Wart the toad     ?
-
-    COMMANDS (a name's first letter will do)
-      ask Soot           1 treat   learn an animal's ranking, or a classmate's
-      feed Soot          2 treats  move up one place in an animal's ranking
-      tempt Agnes Wart   1 treat   move an animal up one place in a classmate's
-      try                free      see the odds of your honest list, at each length
-      try Soot Quill     free      see the odds of any list
-      submit Soot Quill            hand in this list, best first, and end the day
-      undo, look, rules, help, quit
-    """
-}
-
 test "a day that's left at once ends with its seed" with scenarios {
   with_game(() => {
     printed = transcript("--seed 7", "quit\n")
     expect printed == """
-      {opening("Pudding, Quill, Wart, Soot, Vesper, Mittens")}
+      {opening(seed_7_wishes)}
 
       You have 5 treats. What now?
       You slip away without handing in a list.
@@ -289,27 +253,7 @@ test "a negative seed is played and told" with scenarios {
       Soot can be on your list only once.
 
       You have 5 treats. What now?
-      THE RULES
-        Each apprentice proposes to the animals on her list, in order. An animal keeps
-        the best suitor so far, and whoever is refused or jilted asks her next animal.
-
-        Then the animals trade up. One jilts its owner whenever the proposals that
-        follow would bring it someone better, and stays put if they wouldn't. So an
-        apprentice with nobody left on her list is hard to get rid of.
-
-        Animals hand in their true rankings. They're contrary, and lean toward those
-        who want them least: cats most of all, then owls, and toads only a little.
-
-        You have to ask for a ranking before you can sway it. A swayed ranking is a
-        true wish. Treats that you don't spend are worth nothing.
-
-        Type undo to take back your latest feeding or tempting of the day, and get its
-        treats back. Asking is final, since you've seen the ranking.
-
-        Your classmates have spent their treats already. They'll test shortened and
-        reordered lists against what they know, and none of them will see yours.
-
-        Everyone scores by their true wishes. A tie goes to the happier familiar.
+      {day_rules}
 
       You have 5 treats. What now?
       You slip away without handing in a list.
@@ -348,27 +292,11 @@ test "a bad option prints no seed" with scenarios {
   })
 }
 
-// All that comes before a term's first prompt.
-fn term_opening(days: Int, wishes: Str) -> Text {
-  about_the_term = """
-    THE TERM
-      There are {days} days, each with new wishes, and a Golden Cauldron for the most
-      points in all. Everyone gets 5 treats each morning, and keeps what she doesn't
-      spend. Type standings to see who leads.
-
-    DAY 1 OF {days}
-    """
-
-  opening(wishes)
-    .replace("YOUR NOTEBOOK", "{about_the_term}\n\nYOUR NOTEBOOK")
-    .replace("look, rules", "look, standings, rules")
-}
-
 test "a term has its own opening, standings and rules" with scenarios {
   with_game(() => {
     printed = transcript("--days 3 --seed 7", "standings\nrules\nnext\nquit\n")
     expect printed == """
-      {term_opening(3, "Pudding, Quill, Wart, Soot, Vesper, Mittens")}
+      {term_opening(3, seed_7_wishes)}
 
       You have 5 treats. What now?
       THE STANDINGS (0 of 3 days played)
@@ -381,31 +309,7 @@ test "a term has its own opening, standings and rules" with scenarios {
         1.  Edith            0                  0            0
 
       You have 5 treats. What now?
-      THE RULES
-        Each apprentice proposes to the animals on her list, in order. An animal keeps
-        the best suitor so far, and whoever is refused or jilted asks her next animal.
-
-        Then the animals trade up. One jilts its owner whenever the proposals that
-        follow would bring it someone better, and stays put if they wouldn't. So an
-        apprentice with nobody left on her list is hard to get rid of.
-
-        Animals hand in their true rankings. They're contrary, and lean toward those
-        who want them least: cats most of all, then owls, and toads only a little.
-
-        You have to ask for a ranking before you can sway it. A swayed ranking is a
-        true wish. Treats that you don't spend keep until the term ends.
-
-        Type undo to take back your latest feeding or tempting of the day, and get its
-        treats back. Asking is final, since you've seen the ranking.
-
-        Your classmates have spent their treats already. They'll test shortened and
-        reordered lists against what they know, and none of them will see yours.
-
-        Everyone scores by their true wishes. A tie goes to the happier familiar.
-
-        In a term, each classmate asks her first wish. Briar and Dulcie feed it as far
-        as they can. The others save up until they can reach its second place. On the
-        last day, nobody saves.
+      {term_rules}
 
       You have 5 treats. What now?
       Hand in your list first.
@@ -493,7 +397,7 @@ test "a term of one day is the single day" with scenarios {
     printed = transcript("--seed 7 --days 1", input)
     expect printed == transcript("--seed 7", input)
     expect printed == """
-      {opening("Pudding, Quill, Wart, Soot, Vesper, Mittens")}
+      {opening(seed_7_wishes)}
 
       You have 5 treats. What now?
       There's no command "standings". Type help to see them.
@@ -629,7 +533,7 @@ test "undo takes back a feeding, and returns its treats" with scenarios {
   with_game(() => {
     printed = transcript("--seed 7", "ask Quill\nfeed Quill\nundo\nlook\nquit\n")
     expect printed == """
-      {opening("Pudding, Quill, Wart, Soot, Vesper, Mittens")}
+      {opening(seed_7_wishes)}
 
       You have 5 treats. What now?
       Quill takes the treat and confides: Edith, Briar, Agnes, Cora, You, Dulcie.
@@ -672,7 +576,7 @@ test "undo goes back one tempting at a time" with scenarios {
         + "undo\ntempt Agnes Soot\nundo\nundo\nquit\n",
     )
     expect printed == """
-      {opening("Pudding, Quill, Wart, Soot, Vesper, Mittens")}
+      {opening(seed_7_wishes)}
 
       You have 5 treats. What now?
       Agnes takes the treat and confides: Mittens, Soot, Vesper, Quill, Wart, Pudding.
@@ -741,14 +645,7 @@ test "undo says so when nothing has been bought" with scenarios {
       There's nothing to take back.
 
       You have 5 treats. What now?
-      COMMANDS (a name's first letter will do)
-        ask Soot           1 treat   learn an animal's ranking, or a classmate's
-        feed Soot          2 treats  move up one place in an animal's ranking
-        tempt Agnes Wart   1 treat   move an animal up one place in a classmate's
-        try                free      see the odds of your honest list, at each length
-        try Soot Quill     free      see the odds of any list
-        submit Soot Quill            hand in this list, best first, and end the day
-        undo, look, rules, help, quit
+      {help_page}
 
       You have 5 treats. What now?
       You slip away without handing in a list.
@@ -768,7 +665,7 @@ test "undo looks past mistakes and refusals, and the same thing can be bought ag
         + "UNDO that\nfeed Pudding\nundo\nundo\nquit\n",
     )
     expect printed == """
-      {opening("Pudding, Quill, Wart, Soot, Vesper, Mittens")}
+      {opening(seed_7_wishes)}
 
       You have 5 treats. What now?
       Pudding takes the treat and confides: Edith, Briar, Agnes, Cora, Dulcie, You.
@@ -806,6 +703,69 @@ test "undo looks past mistakes and refusals, and the same thing can be bought ag
   })
 }
 
+// Seed 7's ceremony, if the player tempts Dulcie with Soot and then lists Pudding and Quill.
+fn tempted_ceremony(spending: Str) -> Text {
+  """
+    THE TREATS
+      You     {spending}
+      Agnes   asked Mittens, asked Soot, fed Mittens, asked Vesper
+      Briar   asked Wart, asked Mittens, fed Mittens, asked Vesper
+      Cora    asked Mittens, asked Soot, fed Mittens, asked Quill
+      Dulcie  asked Pudding, asked Soot, fed Soot, asked Quill
+      Edith   asked Mittens, asked Soot, fed Soot, asked Wart
+
+    THE LISTS
+      You      Pudding, Quill (shortened)
+                 truly: Pudding, Quill, Wart, Soot, Vesper, Mittens
+      Agnes    Mittens, Soot, Vesper, Quill, Wart (shortened)
+                 truly: Mittens, Soot, Vesper, Quill, Wart, Pudding
+      Briar    Wart, Mittens, Vesper (shortened)
+                 truly: Wart, Mittens, Vesper, Pudding, Quill, Soot
+      Cora     Mittens, Soot, Quill, Pudding, Wart (shortened)
+                 truly: Mittens, Soot, Quill, Pudding, Wart, Vesper
+      Dulcie   Soot, Pudding, Quill, Mittens (shortened)
+                 truly: Soot, Pudding, Quill, Mittens, Vesper, Wart
+      Edith    Mittens, Soot, Wart, Quill (shortened)
+                 truly: Mittens, Soot, Wart, Quill, Vesper, Pudding
+      Mittens  You, Briar, Dulcie, Cora, Agnes, Edith
+      Soot     Briar, You, Edith, Dulcie, Agnes, Cora
+      Quill    Edith, Briar, Agnes, Cora, You, Dulcie
+      Vesper   Edith, Cora, Dulcie, You, Agnes, Briar
+      Pudding  Edith, Briar, Agnes, Cora, Dulcie, You
+      Wart     Cora, You, Edith, Dulcie, Agnes, Briar
+
+    THE PROPOSALS
+      You proposed to Pudding, who croaked yes.
+      Agnes proposed to Mittens, who purred yes.
+      Briar proposed to Wart, who croaked yes.
+      Cora proposed to Mittens, who purred yes and jilted Agnes.
+        Agnes proposed to Soot, who purred yes.
+      Dulcie proposed to Soot, who purred yes and jilted Agnes.
+        Agnes proposed to Vesper, who hooted yes.
+      Edith proposed to Mittens, who hissed no.
+        Edith proposed to Soot, who purred yes and jilted Dulcie.
+        Dulcie proposed to Pudding, who croaked yes and jilted you.
+        You proposed to Quill, who hooted yes.
+
+    No animal could trade up any further, so the matches stand.
+
+    THE SCORES
+          Apprentice  Familiar          True wish  Points  Familiar's points
+      1.  Cora        Mittens the cat   1st            10                  3
+      2.  Briar       Wart the toad     1st            10                  1
+      3.  Edith       Soot the cat      2nd             7                  5
+      4.  You         Quill the owl     2nd             7                  2
+      4.  Dulcie      Pudding the toad  2nd             7                  2
+      6.  Agnes       Vesper the owl    3rd             5                  2
+
+    The Silver Broom goes to Cora.
+
+    IN HINDSIGHT
+      Honesty would have brought you Wart (5 points).
+      No list would have earned you more than yours did.
+    """
+}
+
 test "what was taken back isn't in the ceremony" with scenarios {
   with_game(() => {
     printed = transcript(
@@ -813,7 +773,7 @@ test "what was taken back isn't in the ceremony" with scenarios {
       "ask Pudding\nask Dulcie\ntempt Dulcie Soot\nfeed Pudding\nundo\nsubmit Pudding Quill\n",
     )
     expect printed == """
-      {opening("Pudding, Quill, Wart, Soot, Vesper, Mittens")}
+      {opening(seed_7_wishes)}
 
       You have 5 treats. What now?
       Pudding takes the treat and confides: Edith, Briar, Agnes, Cora, Dulcie, You.
@@ -831,68 +791,87 @@ test "what was taken back isn't in the ceremony" with scenarios {
       You take back 2 treats from Pudding: Edith, Briar, Agnes, Cora, Dulcie, You.
 
       You have 2 treats. What now?
-      THE TREATS
-        You     asked Pudding, asked Dulcie, tempted Dulcie with Soot
-        Agnes   asked Mittens, asked Soot, fed Mittens, asked Vesper
-        Briar   asked Wart, asked Mittens, fed Mittens, asked Vesper
-        Cora    asked Mittens, asked Soot, fed Mittens, asked Quill
-        Dulcie  asked Pudding, asked Soot, fed Soot, asked Quill
-        Edith   asked Mittens, asked Soot, fed Soot, asked Wart
-
-      THE LISTS
-        You      Pudding, Quill (shortened)
-                   truly: Pudding, Quill, Wart, Soot, Vesper, Mittens
-        Agnes    Mittens, Soot, Vesper, Quill, Wart (shortened)
-                   truly: Mittens, Soot, Vesper, Quill, Wart, Pudding
-        Briar    Wart, Mittens, Vesper (shortened)
-                   truly: Wart, Mittens, Vesper, Pudding, Quill, Soot
-        Cora     Mittens, Soot, Quill, Pudding, Wart (shortened)
-                   truly: Mittens, Soot, Quill, Pudding, Wart, Vesper
-        Dulcie   Soot, Pudding, Quill, Mittens (shortened)
-                   truly: Soot, Pudding, Quill, Mittens, Vesper, Wart
-        Edith    Mittens, Soot, Wart, Quill (shortened)
-                   truly: Mittens, Soot, Wart, Quill, Vesper, Pudding
-        Mittens  You, Briar, Dulcie, Cora, Agnes, Edith
-        Soot     Briar, You, Edith, Dulcie, Agnes, Cora
-        Quill    Edith, Briar, Agnes, Cora, You, Dulcie
-        Vesper   Edith, Cora, Dulcie, You, Agnes, Briar
-        Pudding  Edith, Briar, Agnes, Cora, Dulcie, You
-        Wart     Cora, You, Edith, Dulcie, Agnes, Briar
-
-      THE PROPOSALS
-        You proposed to Pudding, who croaked yes.
-        Agnes proposed to Mittens, who purred yes.
-        Briar proposed to Wart, who croaked yes.
-        Cora proposed to Mittens, who purred yes and jilted Agnes.
-          Agnes proposed to Soot, who purred yes.
-        Dulcie proposed to Soot, who purred yes and jilted Agnes.
-          Agnes proposed to Vesper, who hooted yes.
-        Edith proposed to Mittens, who hissed no.
-          Edith proposed to Soot, who purred yes and jilted Dulcie.
-          Dulcie proposed to Pudding, who croaked yes and jilted you.
-          You proposed to Quill, who hooted yes.
-
-      No animal could trade up any further, so the matches stand.
-
-      THE SCORES
-            Apprentice  Familiar          True wish  Points  Familiar's points
-        1.  Cora        Mittens the cat   1st            10                  3
-        2.  Briar       Wart the toad     1st            10                  1
-        3.  Edith       Soot the cat      2nd             7                  5
-        4.  You         Quill the owl     2nd             7                  2
-        4.  Dulcie      Pudding the toad  2nd             7                  2
-        6.  Agnes       Vesper the owl    3rd             5                  2
-
-      The Silver Broom goes to Cora.
-
-      IN HINDSIGHT
-        Honesty would have brought you Wart (5 points).
-        No list would have earned you more than yours did.
+      {tempted_ceremony("asked Pudding, asked Dulcie, tempted Dulcie with Soot")}
 
       To play this again, use --seed 7.
 
       """
   })
+}
+
+// The first ceremony of a two-day term on seed 7, if the player lists Pudding and Quill.
+fn term_ceremony(spending: Str, quills_ranking: Str, quills_points: Int) -> Text {
+  """
+    THE TREATS
+      You     {spending}
+      Agnes   asked Mittens
+      Briar   asked Wart, fed Wart, fed Wart
+      Cora    asked Mittens, fed Mittens, fed Mittens
+      Dulcie  asked Pudding, fed Pudding, fed Pudding
+      Edith   asked Mittens
+
+    THE LISTS
+      You      Pudding, Quill (shortened)
+                 truly: Pudding, Quill, Wart, Soot, Vesper, Mittens
+      Agnes    Mittens, Soot, Vesper, Quill, Pudding (shortened)
+                 truly: Mittens, Soot, Vesper, Quill, Wart, Pudding
+      Briar    Wart, Mittens, Vesper, Pudding (shortened)
+                 truly: Wart, Mittens, Vesper, Pudding, Quill, Soot
+      Cora     Mittens, Soot, Quill, Pudding (shortened)
+                 truly: Mittens, Soot, Quill, Pudding, Wart, Vesper
+      Dulcie   Pudding, Soot, Quill, Wart, Mittens (shortened and reordered)
+                 truly: Pudding, Soot, Quill, Mittens, Vesper, Wart
+      Edith    Mittens, Soot, Wart, Quill, Vesper, Pudding (honest)
+      Mittens  You, Cora, Dulcie, Briar, Agnes, Edith
+      Soot     Briar, You, Edith, Dulcie, Agnes, Cora
+      Quill    {quills_ranking}
+      Vesper   Edith, Cora, Dulcie, You, Agnes, Briar
+      Pudding  Edith, Briar, Dulcie, Agnes, Cora, You
+      Wart     Cora, You, Edith, Briar, Dulcie, Agnes
+
+    THE PROPOSALS
+      You proposed to Pudding, who croaked yes.
+      Agnes proposed to Mittens, who purred yes.
+      Briar proposed to Wart, who croaked yes.
+      Cora proposed to Mittens, who purred yes and jilted Agnes.
+        Agnes proposed to Soot, who purred yes.
+      Dulcie proposed to Pudding, who croaked yes and jilted you.
+        You proposed to Quill, who hooted yes.
+      Edith proposed to Mittens, who hissed no.
+        Edith proposed to Soot, who purred yes and jilted Agnes.
+        Agnes proposed to Vesper, who hooted yes.
+
+    No animal could trade up any further, so the matches stand.
+
+    THE SCORES
+          Apprentice  Familiar          True wish  Points  Familiar's points
+      1.  Cora        Mittens the cat   1st            10                  7
+      2.  Dulcie      Pudding the toad  1st            10                  5
+      3.  Briar       Wart the toad     1st            10                  3
+      4.  Edith       Soot the cat      2nd             7                  5
+      5.  You         Quill the owl     2nd             7                  {quills_points}
+      6.  Agnes       Vesper the owl    3rd             5                  2
+
+    The Silver Broom goes to Cora.
+
+    IN HINDSIGHT
+      Honesty would have brought you Quill (7 points).
+      No list would have earned you more than yours did.
+    """
+}
+
+// The standings after that ceremony, if she has kept two treats.
+fn term_standings(quills_points: Int) -> Text {
+  """
+    THE STANDINGS (1 of 2 days played)
+          Apprentice  Points  Familiars' points  Treats kept
+      1.  Cora            10                  7            0
+      2.  Dulcie          10                  5            0
+      3.  Briar           10                  3            0
+      4.  Edith            7                  5            4
+      5.  You              7                  {quills_points}            2
+      6.  Agnes            5                  2            4
+    """
 }
 
 test "treats that were taken back are kept, and a day that's handed in is final" with scenarios {
@@ -902,8 +881,13 @@ test "treats that were taken back are kept, and a day that's handed in is final"
       "ask Quill\nfeed Quill\nfeed Quill\nundo\nsubmit Pudding Quill\n"
         + "undo\nnext\nundo\nstandings\nquit\n",
     )
+    first_ceremony = term_ceremony(
+      spending: "asked Quill, fed Quill",
+      quills_ranking: "Edith, Briar, Agnes, You, Cora, Dulcie",
+      quills_points: 3,
+    )
     expect printed == """
-      {term_opening(2, "Pudding, Quill, Wart, Soot, Vesper, Mittens")}
+      {term_opening(2, seed_7_wishes)}
 
       You have 5 treats. What now?
       Quill takes the treat and confides: Edith, Briar, Agnes, Cora, You, Dulcie.
@@ -918,102 +902,22 @@ test "treats that were taken back are kept, and a day that's handed in is final"
       You take back 2 treats from Quill: Edith, Briar, Agnes, You, Cora, Dulcie.
 
       You have 2 treats. What now?
-      THE TREATS
-        You     asked Quill, fed Quill
-        Agnes   asked Mittens
-        Briar   asked Wart, fed Wart, fed Wart
-        Cora    asked Mittens, fed Mittens, fed Mittens
-        Dulcie  asked Pudding, fed Pudding, fed Pudding
-        Edith   asked Mittens
+      {first_ceremony}
 
-      THE LISTS
-        You      Pudding, Quill (shortened)
-                   truly: Pudding, Quill, Wart, Soot, Vesper, Mittens
-        Agnes    Mittens, Soot, Vesper, Quill, Pudding (shortened)
-                   truly: Mittens, Soot, Vesper, Quill, Wart, Pudding
-        Briar    Wart, Mittens, Vesper, Pudding (shortened)
-                   truly: Wart, Mittens, Vesper, Pudding, Quill, Soot
-        Cora     Mittens, Soot, Quill, Pudding (shortened)
-                   truly: Mittens, Soot, Quill, Pudding, Wart, Vesper
-        Dulcie   Pudding, Soot, Quill, Wart, Mittens (shortened and reordered)
-                   truly: Pudding, Soot, Quill, Mittens, Vesper, Wart
-        Edith    Mittens, Soot, Wart, Quill, Vesper, Pudding (honest)
-        Mittens  You, Cora, Dulcie, Briar, Agnes, Edith
-        Soot     Briar, You, Edith, Dulcie, Agnes, Cora
-        Quill    Edith, Briar, Agnes, You, Cora, Dulcie
-        Vesper   Edith, Cora, Dulcie, You, Agnes, Briar
-        Pudding  Edith, Briar, Dulcie, Agnes, Cora, You
-        Wart     Cora, You, Edith, Briar, Dulcie, Agnes
-
-      THE PROPOSALS
-        You proposed to Pudding, who croaked yes.
-        Agnes proposed to Mittens, who purred yes.
-        Briar proposed to Wart, who croaked yes.
-        Cora proposed to Mittens, who purred yes and jilted Agnes.
-          Agnes proposed to Soot, who purred yes.
-        Dulcie proposed to Pudding, who croaked yes and jilted you.
-          You proposed to Quill, who hooted yes.
-        Edith proposed to Mittens, who hissed no.
-          Edith proposed to Soot, who purred yes and jilted Agnes.
-          Agnes proposed to Vesper, who hooted yes.
-
-      No animal could trade up any further, so the matches stand.
-
-      THE SCORES
-            Apprentice  Familiar          True wish  Points  Familiar's points
-        1.  Cora        Mittens the cat   1st            10                  7
-        2.  Dulcie      Pudding the toad  1st            10                  5
-        3.  Briar       Wart the toad     1st            10                  3
-        4.  Edith       Soot the cat      2nd             7                  5
-        5.  You         Quill the owl     2nd             7                  3
-        6.  Agnes       Vesper the owl    3rd             5                  2
-
-      The Silver Broom goes to Cora.
-
-      IN HINDSIGHT
-        Honesty would have brought you Quill (7 points).
-        No list would have earned you more than yours did.
-
-      THE STANDINGS (1 of 2 days played)
-            Apprentice  Points  Familiars' points  Treats kept
-        1.  Cora            10                  7            0
-        2.  Dulcie          10                  5            0
-        3.  Briar           10                  3            0
-        4.  Edith            7                  5            4
-        5.  You              7                  3            2
-        6.  Agnes            5                  2            4
+      {term_standings(quills_points: 3)}
 
       Type next for day 2.
       Type next for day 2.
 
       DAY 2 OF 2
 
-      YOUR NOTEBOOK (true wishes, best first)
-        You               Vesper, Wart, Soot, Quill, Mittens, Pudding
-        Agnes             ?
-        Briar             ?
-        Cora              ?
-        Dulcie            ?
-        Edith             ?
-        Mittens the cat   ?
-        Soot the cat      ?
-        Quill the owl     ?
-        Vesper the owl    ?
-        Pudding the toad  ?
-        Wart the toad     ?
+      {new_notebook("Vesper, Wart, Soot, Quill, Mittens, Pudding")}
 
       You have 7 treats. What now?
       There's nothing to take back.
 
       You have 7 treats. What now?
-      THE STANDINGS (1 of 2 days played)
-            Apprentice  Points  Familiars' points  Treats kept
-        1.  Cora            10                  7            0
-        2.  Dulcie          10                  5            0
-        3.  Briar           10                  3            0
-        4.  Edith            7                  5            4
-        5.  You              7                  3            2
-        6.  Agnes            5                  2            4
+      {term_standings(quills_points: 3)}
 
       You have 7 treats. What now?
       You slip away before the term is over.
@@ -1046,7 +950,7 @@ test "undo looks past an ask, which stays in the notebook" with scenarios {
   with_game(() => {
     printed = transcript("--seed 7", "ask p\nfeed p\nask q\nundo\nundo\nlook\nquit\n")
     expect printed == """
-      {opening("Pudding, Quill, Wart, Soot, Vesper, Mittens")}
+      {opening(seed_7_wishes)}
 
       You have 5 treats. What now?
       Pudding takes the treat and confides: Edith, Briar, Agnes, Cora, Dulcie, You.
@@ -1096,7 +1000,7 @@ test "the ceremony has every ask in its order, and nothing that was undone past 
         + "ask Quill\ntempt Dulcie Soot\nsubmit Pudding Quill\n",
     )
     expect printed == """
-      {opening("Pudding, Quill, Wart, Soot, Vesper, Mittens")}
+      {opening(seed_7_wishes)}
 
       You have 5 treats. What now?
       Pudding takes the treat and confides: Edith, Briar, Agnes, Cora, Dulcie, You.
@@ -1123,63 +1027,7 @@ test "the ceremony has every ask in its order, and nothing that was undone past 
       Dulcie warms to Soot: Soot, Pudding, Quill, Mittens, Vesper, Wart.
 
       You have 1 treat. What now?
-      THE TREATS
-        You     asked Pudding, asked Dulcie, asked Quill, tempted Dulcie with Soot
-        Agnes   asked Mittens, asked Soot, fed Mittens, asked Vesper
-        Briar   asked Wart, asked Mittens, fed Mittens, asked Vesper
-        Cora    asked Mittens, asked Soot, fed Mittens, asked Quill
-        Dulcie  asked Pudding, asked Soot, fed Soot, asked Quill
-        Edith   asked Mittens, asked Soot, fed Soot, asked Wart
-
-      THE LISTS
-        You      Pudding, Quill (shortened)
-                   truly: Pudding, Quill, Wart, Soot, Vesper, Mittens
-        Agnes    Mittens, Soot, Vesper, Quill, Wart (shortened)
-                   truly: Mittens, Soot, Vesper, Quill, Wart, Pudding
-        Briar    Wart, Mittens, Vesper (shortened)
-                   truly: Wart, Mittens, Vesper, Pudding, Quill, Soot
-        Cora     Mittens, Soot, Quill, Pudding, Wart (shortened)
-                   truly: Mittens, Soot, Quill, Pudding, Wart, Vesper
-        Dulcie   Soot, Pudding, Quill, Mittens (shortened)
-                   truly: Soot, Pudding, Quill, Mittens, Vesper, Wart
-        Edith    Mittens, Soot, Wart, Quill (shortened)
-                   truly: Mittens, Soot, Wart, Quill, Vesper, Pudding
-        Mittens  You, Briar, Dulcie, Cora, Agnes, Edith
-        Soot     Briar, You, Edith, Dulcie, Agnes, Cora
-        Quill    Edith, Briar, Agnes, Cora, You, Dulcie
-        Vesper   Edith, Cora, Dulcie, You, Agnes, Briar
-        Pudding  Edith, Briar, Agnes, Cora, Dulcie, You
-        Wart     Cora, You, Edith, Dulcie, Agnes, Briar
-
-      THE PROPOSALS
-        You proposed to Pudding, who croaked yes.
-        Agnes proposed to Mittens, who purred yes.
-        Briar proposed to Wart, who croaked yes.
-        Cora proposed to Mittens, who purred yes and jilted Agnes.
-          Agnes proposed to Soot, who purred yes.
-        Dulcie proposed to Soot, who purred yes and jilted Agnes.
-          Agnes proposed to Vesper, who hooted yes.
-        Edith proposed to Mittens, who hissed no.
-          Edith proposed to Soot, who purred yes and jilted Dulcie.
-          Dulcie proposed to Pudding, who croaked yes and jilted you.
-          You proposed to Quill, who hooted yes.
-
-      No animal could trade up any further, so the matches stand.
-
-      THE SCORES
-            Apprentice  Familiar          True wish  Points  Familiar's points
-        1.  Cora        Mittens the cat   1st            10                  3
-        2.  Briar       Wart the toad     1st            10                  1
-        3.  Edith       Soot the cat      2nd             7                  5
-        4.  You         Quill the owl     2nd             7                  2
-        4.  Dulcie      Pudding the toad  2nd             7                  2
-        6.  Agnes       Vesper the owl    3rd             5                  2
-
-      The Silver Broom goes to Cora.
-
-      IN HINDSIGHT
-        Honesty would have brought you Wart (5 points).
-        No list would have earned you more than yours did.
+      {tempted_ceremony("asked Pudding, asked Dulcie, asked Quill, tempted Dulcie with Soot")}
 
       To play this again, use --seed 7.
 
@@ -1197,19 +1045,7 @@ test "in a term, undo goes back past several asks, and the rules say so" with sc
     expect printed.ends_with("""
       DAY 2 OF 3
 
-      YOUR NOTEBOOK (true wishes, best first)
-        You               Vesper, Wart, Soot, Quill, Mittens, Pudding
-        Agnes             ?
-        Briar             ?
-        Cora              ?
-        Dulcie            ?
-        Edith             ?
-        Mittens the cat   ?
-        Soot the cat      ?
-        Quill the owl     ?
-        Vesper the owl    ?
-        Pudding the toad  ?
-        Wart the toad     ?
+      {new_notebook("Vesper, Wart, Soot, Quill, Mittens, Pudding")}
 
       You have 10 treats. What now?
       Agnes takes the treat and confides: Soot, Pudding, Vesper, Quill, Mittens, Wart.
@@ -1257,31 +1093,7 @@ test "in a term, undo goes back past several asks, and the rules say so" with sc
         Wart the toad     ?
 
       You have 4 treats. What now?
-      THE RULES
-        Each apprentice proposes to the animals on her list, in order. An animal keeps
-        the best suitor so far, and whoever is refused or jilted asks her next animal.
-
-        Then the animals trade up. One jilts its owner whenever the proposals that
-        follow would bring it someone better, and stays put if they wouldn't. So an
-        apprentice with nobody left on her list is hard to get rid of.
-
-        Animals hand in their true rankings. They're contrary, and lean toward those
-        who want them least: cats most of all, then owls, and toads only a little.
-
-        You have to ask for a ranking before you can sway it. A swayed ranking is a
-        true wish. Treats that you don't spend keep until the term ends.
-
-        Type undo to take back your latest feeding or tempting of the day, and get its
-        treats back. Asking is final, since you've seen the ranking.
-
-        Your classmates have spent their treats already. They'll test shortened and
-        reordered lists against what they know, and none of them will see yours.
-
-        Everyone scores by their true wishes. A tie goes to the happier familiar.
-
-        In a term, each classmate asks her first wish. Briar and Dulcie feed it as far
-        as they can. The others save up until they can reach its second place. On the
-        last day, nobody saves.
+      {term_rules}
 
       You have 4 treats. What now?
       You slip away before the term is over.
@@ -1296,7 +1108,7 @@ test "each table of odds ends by saying that it's no promise" with scenarios {
   with_game(() => {
     printed = transcript("--seed 7", "try\ntry Quill Wart\ntry Quill Quill\nquit\n")
     expect printed == """
-      {opening("Pudding, Quill, Wart, Soot, Vesper, Mittens")}
+      {opening(seed_7_wishes)}
 
       You have 5 treats. What now?
       THE CRYSTAL BALL (200 guesses at what you don't know)
@@ -1335,8 +1147,13 @@ test "the odds and the standings are as if a feeding behind two asks was never m
       "ask Quill\nfeed Quill\nask Pudding\nask Wart\nundo\ntry Pudding Quill\n"
         + "submit Pudding Quill\nundo\nnext\nundo\nquit\n",
     )
+    first_ceremony = term_ceremony(
+      spending: "asked Quill, asked Pudding, asked Wart",
+      quills_ranking: "Edith, Briar, Agnes, Cora, You, Dulcie",
+      quills_points: 2,
+    )
     expect printed == """
-      {term_opening(2, "Pudding, Quill, Wart, Soot, Vesper, Mittens")}
+      {term_opening(2, seed_7_wishes)}
 
       You have 5 treats. What now?
       Quill takes the treat and confides: Edith, Briar, Agnes, Cora, You, Dulcie.
@@ -1360,89 +1177,16 @@ test "the odds and the standings are as if a feeding behind two asks was never m
         Classmates can surprise you, so neither 100.0% nor a dash is a promise.
 
       You have 2 treats. What now?
-      THE TREATS
-        You     asked Quill, asked Pudding, asked Wart
-        Agnes   asked Mittens
-        Briar   asked Wart, fed Wart, fed Wart
-        Cora    asked Mittens, fed Mittens, fed Mittens
-        Dulcie  asked Pudding, fed Pudding, fed Pudding
-        Edith   asked Mittens
+      {first_ceremony}
 
-      THE LISTS
-        You      Pudding, Quill (shortened)
-                   truly: Pudding, Quill, Wart, Soot, Vesper, Mittens
-        Agnes    Mittens, Soot, Vesper, Quill, Pudding (shortened)
-                   truly: Mittens, Soot, Vesper, Quill, Wart, Pudding
-        Briar    Wart, Mittens, Vesper, Pudding (shortened)
-                   truly: Wart, Mittens, Vesper, Pudding, Quill, Soot
-        Cora     Mittens, Soot, Quill, Pudding (shortened)
-                   truly: Mittens, Soot, Quill, Pudding, Wart, Vesper
-        Dulcie   Pudding, Soot, Quill, Wart, Mittens (shortened and reordered)
-                   truly: Pudding, Soot, Quill, Mittens, Vesper, Wart
-        Edith    Mittens, Soot, Wart, Quill, Vesper, Pudding (honest)
-        Mittens  You, Cora, Dulcie, Briar, Agnes, Edith
-        Soot     Briar, You, Edith, Dulcie, Agnes, Cora
-        Quill    Edith, Briar, Agnes, Cora, You, Dulcie
-        Vesper   Edith, Cora, Dulcie, You, Agnes, Briar
-        Pudding  Edith, Briar, Dulcie, Agnes, Cora, You
-        Wart     Cora, You, Edith, Briar, Dulcie, Agnes
-
-      THE PROPOSALS
-        You proposed to Pudding, who croaked yes.
-        Agnes proposed to Mittens, who purred yes.
-        Briar proposed to Wart, who croaked yes.
-        Cora proposed to Mittens, who purred yes and jilted Agnes.
-          Agnes proposed to Soot, who purred yes.
-        Dulcie proposed to Pudding, who croaked yes and jilted you.
-          You proposed to Quill, who hooted yes.
-        Edith proposed to Mittens, who hissed no.
-          Edith proposed to Soot, who purred yes and jilted Agnes.
-          Agnes proposed to Vesper, who hooted yes.
-
-      No animal could trade up any further, so the matches stand.
-
-      THE SCORES
-            Apprentice  Familiar          True wish  Points  Familiar's points
-        1.  Cora        Mittens the cat   1st            10                  7
-        2.  Dulcie      Pudding the toad  1st            10                  5
-        3.  Briar       Wart the toad     1st            10                  3
-        4.  Edith       Soot the cat      2nd             7                  5
-        5.  You         Quill the owl     2nd             7                  2
-        6.  Agnes       Vesper the owl    3rd             5                  2
-
-      The Silver Broom goes to Cora.
-
-      IN HINDSIGHT
-        Honesty would have brought you Quill (7 points).
-        No list would have earned you more than yours did.
-
-      THE STANDINGS (1 of 2 days played)
-            Apprentice  Points  Familiars' points  Treats kept
-        1.  Cora            10                  7            0
-        2.  Dulcie          10                  5            0
-        3.  Briar           10                  3            0
-        4.  Edith            7                  5            4
-        5.  You              7                  2            2
-        6.  Agnes            5                  2            4
+      {term_standings(quills_points: 2)}
 
       Type next for day 2.
       Type next for day 2.
 
       DAY 2 OF 2
 
-      YOUR NOTEBOOK (true wishes, best first)
-        You               Vesper, Wart, Soot, Quill, Mittens, Pudding
-        Agnes             ?
-        Briar             ?
-        Cora              ?
-        Dulcie            ?
-        Edith             ?
-        Mittens the cat   ?
-        Soot the cat      ?
-        Quill the owl     ?
-        Vesper the owl    ?
-        Pudding the toad  ?
-        Wart the toad     ?
+      {new_notebook("Vesper, Wart, Soot, Quill, Mittens, Pudding")}
 
       You have 7 treats. What now?
       There's nothing to take back.
