@@ -1,10 +1,9 @@
 // What the player is told for each command, up to the one that ends the day.
 import ./cast { class_size, player }
 import ./commands { Command }
-import ./day {
-  Day, Purchase, Subject, buys_a_difference, look_alike, purchases_keep_secrets, undos_keep_secrets,
-}
+import ./day { Day, buys_a_difference, look_alike, purchases_keep_secrets, undos_keep_secrets }
 import ./pages
+import ./purchases { Purchase, Subject }
 import ./strategy { Outlook }
 
 // This is none if the command ends the day.

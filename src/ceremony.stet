@@ -1,6 +1,7 @@
 // What the registrar prints once the lists are in.
 import ./cast { Animal, Apprentice, animal_names, apprentice_names, player, seats, species }
-import ./day { Day, Purchase }
+import ./day { Day }
+import ./purchases { Purchase }
 import ./registrar { Event, Lists, Matching, Register }
 import ./scores { Standing }
 import ./strategy { Outlook }

@@ -1,8 +1,9 @@
 // How the computer's apprentices play. Each decides from her own notebook.
 import random { Rng }
 import ./cast { Animal, Apprentice, class_size, classmates, player }
-import ./day { Day, Purchase, price }
+import ./day { Day }
 import ./habits { habit }
+import ./purchases { Purchase, price }
 import ./registrar { Lists }
 import ./strategy
 import ./wishes { Notebook, Ranking, place }

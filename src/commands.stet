@@ -1,7 +1,7 @@
 // Reads the lines that the player types.
 import printf
 import ./cast { Animal, Apprentice, Seat, animal_names, apprentice_names, classmates, seats }
-import ./day { Purchase, Subject }
+import ./purchases { Purchase, Subject }
 import ./term { Term }
 import ./words { list_animals, list_apprentices }
 

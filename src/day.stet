@@ -1,30 +1,9 @@
 // The state of one Registration Day, up to the moment when the lists are handed in.
 import random { Rng }
 import ./cast { Animal, Apprentice, class_size, player, seats }
+import ./purchases { Purchase, Subject, price }
 import ./term { Term }
 import ./wishes { Notebook, Ranking, Wishes, move_down, move_up, moved_down, moved_up, place }
-
-pub type Subject = apprentice(Apprentice) | animal(Animal)
-
-pub type Purchase =
-  | ask(Subject)               // Learn a ranking, and keep up with it from then on.
-  | feed(Animal)               // Move up one place in the animal's ranking.
-  | tempt(Apprentice, Animal)  // Move the animal up one place in a classmate's ranking.
-
-pub table price(purchase: Purchase) -> Int {
-  :ask(_)      => 1
-  :feed(_)     => 2
-  :tempt(_, _) => 1
-}
-
-// Whose ranking the purchase learns or sways.
-pub fn subject_of(purchase: Purchase) -> Subject {
-  match purchase {
-    :ask(subject) => subject
-    :feed(animal) => :animal(animal)
-    :tempt(classmate, _) => :apprentice(classmate)
-  }
-}
 
 pub type Refusal = known_already | own_wishes | ask_first(Subject) | first_already | too_few_treats
 

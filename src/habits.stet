@@ -1,7 +1,7 @@
 // How far each classmate feeds her first wish in a term. The rules tell everyone, so guesses go by
 // this too.
 import ./cast { Apprentice, Seat, player }
-import ./day { price }
+import ./purchases { price }
 import ./term { Term }
 
 const briar: Apprentice = 2

@@ -1,7 +1,8 @@
 // What the player reads before handing in a list.
 import unicode
 import ./cast { Animal, animal_names, apprentice_names, player, seats }
-import ./day { Purchase, Refusal, Subject, UndoRefusal, price, subject_of }
+import ./day { Refusal, UndoRefusal }
+import ./purchases { Purchase, Subject, price, subject_of }
 import ./strategy { Outlook }
 import ./term { Term }
 import ./wishes { Notebook, Ranking }

@@ -1,7 +1,8 @@
 import ./cast { player }
 import ./classmates
-import ./day { Day, Purchase }
+import ./day { Day }
 import ./helpers { idle_term, played_term }
+import ./purchases { Purchase }
 import ./term { Term }
 
 fn outlook_of(truth: wishes.Wishes) -> Outlook {

@@ -1,6 +1,6 @@
 import ./cast { player, seats }
-import ./day { Purchase }
 import ./helpers { idle_term }
+import ./purchases { Purchase }
 import ./wishes
 
 test "saved treats can all be spent, and no more" {

@@ -1,7 +1,7 @@
 // Names and small phrases that several pages share.
 import unicode
 import ./cast { Animal, Apprentice, animal_names, apprentice_names, class_size, player, species }
-import ./day { Subject }
+import ./purchases { Subject }
 
 // The apprentice's name as it's written in the middle of a sentence.
 pub fn whom(apprentice: Apprentice) -> Str {
