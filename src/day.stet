@@ -4,7 +4,7 @@ part dealing, buying, undoing, undo_proof, secrecy_proof
 
 import random { Rng }
 import ./cast { Animal, Apprentice, class_size, player, seats }
-import ./purchases { Purchase, Subject, price }
+import ./purchases { Purchase, Subject, price, subject_of }
 import ./term { Term }
 import ./wishes { Notebook, Ranking, Wishes, move_down, move_up, moved_down, moved_up, place }
 

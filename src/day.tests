@@ -1,6 +1,5 @@
 import ./classmates
 import ./helpers { played_term }
-import ./purchases { subject_of }
 import ./term { allowance }
 
 // With seed 7, the player is 1st for Mittens and 6th for Pudding.

@@ -49,20 +49,28 @@ pub fn Day.take_back(edit self) -> Purchase {
     }
   }
 
-  if @purchases[player].is_empty() { fail UndoRefusal.nothing_bought }
-
-  // If only asks are left, the refusal names the latest.
   at = @purchases[player].find_last_where(bought => bought is not :ask(_))
-    else @purchases[player].size - 1
-  match @purchases[player][at] {
-    :ask(subject) => fail UndoRefusal.seen_already(subject)
-    // allow(slow-guard): a ranking has only six names
-    :feed(animal) => move_down(edit @wishes.animals[animal], player)
-    // allow(slow-guard): a ranking has only six names
-    :tempt(classmate, animal) => move_down(edit @wishes.apprentices[classmate], animal)
-  }
+    else fail undo_refusal(@purchases[player])
+  purchase = @purchases[player].remove(at)
+  sway_back(edit @wishes, purchase)
+  purchase
+}
 
-  @purchases[player].remove(at)
+// Why there's nothing to take back from a player who has bought only these asks.
+fn undo_refusal(asks: [Purchase]) -> UndoRefusal {
+  latest = asks.last() else return :nothing_bought
+  :seen_already(subject_of(latest))
+}
+
+// Reverses what the player's purchase did to the rankings.
+fn sway_back(edit rankings: Wishes, purchase: Purchase) {
+  match purchase {
+    :ask(_) => {}
+    // allow(slow-guard): a ranking has only six names
+    :feed(animal) => move_down(edit rankings.animals[animal], player)
+    // allow(slow-guard): a ranking has only six names
+    :tempt(classmate, animal) => move_down(edit rankings.apprentices[classmate], animal)
+  }
 }
 
 // The day as it would be after an undo, or after its refusal.
