@@ -1,7 +1,7 @@
 // How far each classmate feeds her first wish in a term. The rules tell everyone, so guesses go by
 // this too.
 import ./cast { Apprentice, Seat, player }
-import ./purchases { price }
+import ./purchases { ask_price, feed_price }
 import ./term { Term }
 
 const briar: Apprentice = 2
@@ -26,7 +26,7 @@ pub fn Habit.climb(self, from: Seat, treats: Int) -> Seat {
     result == if from > 1 and 2 * (from - 1) <= treats { 1 } else { from }
   }
 
-  highest = max(from - treats / price(:feed(0)), 0)
+  highest = max(from - treats / feed_price, 0)
   match self {
     :spender => highest
     :saver => if highest <= 1 { min(from, 1) } else { from }
@@ -40,6 +40,6 @@ pub fn is_predictable(apprentice: Apprentice, term: Term) -> Bool {
 
 // Where anyone can tell that she'll climb to today, from the treats that the standings show.
 pub fn foreseen_place(classmate: Apprentice, term: Term, from: Seat) -> Seat {
-  treats = term.morning_treats(classmate) - price(:ask(:animal(0)))
+  treats = term.morning_treats(classmate) - ask_price
   habit(classmate, term).climb(from, treats)
 }

@@ -8,10 +8,14 @@ pub type Purchase =
   | feed(Animal)               // Move up one place in the animal's ranking.
   | tempt(Apprentice, Animal)  // Move the animal up one place in a classmate's ranking.
 
+pub const ask_price = 1
+pub const feed_price = 2
+const tempt_price = 1
+
 pub table price(purchase: Purchase) -> Int {
-  :ask(_)      => 1
-  :feed(_)     => 2
-  :tempt(_, _) => 1
+  :ask(_)      => ask_price
+  :feed(_)     => feed_price
+  :tempt(_, _) => tempt_price
 }
 
 // Whose ranking the purchase learns or sways.
