@@ -1,8 +1,8 @@
 // How the computer's apprentices play. Each decides from her own notebook.
 import random { Rng }
 import ./cast { Animal, Apprentice, class_size, classmates, player }
+import ./characters { character, todays_habit }
 import ./day { Day }
-import ./habits { habit }
 import ./purchases { Purchase, price }
 import ./registrar { Lists }
 import ./strategy
@@ -88,19 +88,9 @@ fn term_options(
   favorite = ranking[0]
   tastes = notebook.animals[favorite] else return [:ask(:animal(favorite))]
   at = place(tastes, classmate)
-  if habit(classmate, notebook.term).climb(at, treats) < at { return [:feed(favorite)] }
+  if todays_habit(classmate, notebook.term).climb(at, treats) < at { return [:feed(favorite)] }
   if not notebook.term.is_last_day() { return [] }
   ranking.filter(animal => notebook.animals[animal] is none).map(animal => :ask(:animal(animal)))
-}
-
-// How many points she'd give up to avoid going home alone. A short list holds the animals back for
-// everyone, so if they were all bold, the player's own list would hardly matter.
-table dread(classmate: Apprentice) -> Int {
-  1    => 200  // Agnes
-  2    => 5    // Briar
-  3    => 60   // Cora
-  4    => 15   // Dulcie
-  else => 30   // Edith
 }
 
 fn choose_list(notebook: Notebook, classmate: Apprentice, dice: Rng) -> List<Animal> {
@@ -108,12 +98,13 @@ fn choose_list(notebook: Notebook, classmate: Apprentice, dice: Rng) -> List<Ani
   claim if strategy.imagine(notebook, classmate, dice) returns outlook {
     every list: List<Animal> {
       if strategy.is_variation(outlook.ranking, list) {
-        outlook.worth(list, dread(classmate)) <= outlook.worth(result, dread(classmate))
+        outlook.worth(list, character(classmate).dread)
+          <= outlook.worth(result, character(classmate).dread)
       }
     }
   }
 
-  strategy.imagine(notebook, classmate, dice).best_list(dread(classmate))
+  strategy.imagine(notebook, classmate, dice).best_list(character(classmate).dread)
 }
 
 // Puts the player's list with everyone else's.

@@ -49,7 +49,9 @@ test "classmates do shorten and reorder their lists, Briar most boldly and Agnes
 
       // Notebooks matter more than tempers do, so each of them tries her hand with this one.
       outlook = strategy.imagine(day.notebook(classmate), classmate, day.dice[classmate])
-      for rival in classmates { names_listed[rival] += outlook.best_list(dread(rival)).size }
+      for rival in classmates {
+        names_listed[rival] += outlook.best_list(character(rival).dread).size
+      }
     }
   }
 

@@ -2,7 +2,7 @@
 // lean toward those who want them least, so a ranking hints at who will propose to its holder.
 import random { Rng }
 import ./cast { Animal, Apprentice, Seat, class_size, classmates, seats, species }
-import ./habits { foreseen_place, is_predictable }
+import ./characters { foreseen_place, is_predictable }
 import ./wishes { Notebook, Ranking, move_up, place }
 
 // More rounds than this make no difference to the odds.

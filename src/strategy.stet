@@ -1,7 +1,7 @@
 // Tests a list by running the registrar on days that agree with what an apprentice knows.
 import random { Rng }
 import ./cast { Animal, Apprentice, Seat, class_size, classmates, seats }
-import ./habits { foreseen_place, is_predictable }
+import ./characters { foreseen_place, is_predictable }
 import ./hints
 import ./registrar { Lists }
 import ./scores

@@ -1,16 +1,34 @@
-// How far each classmate feeds her first wish in a term. The rules tell everyone, so guesses go by
-// this too.
-import ./cast { Apprentice, Seat, player }
+// How the classmates differ, and how far each feeds. The rules tell everyone about a term's
+// feeding, so guesses go by this too.
+import ./cast { Apprentice, Seat, apprentice_names, classmates, player }
 import ./purchases { ask_price, feed_price }
 import ./term { Term }
 
-const briar: Apprentice = 2
-const dulcie: Apprentice = 4
-
+// How she feeds her first wish in a term.
 pub type Habit = spender | saver
 
-pub fn habit(classmate: Apprentice, term: Term) -> Habit {
-  if classmate == briar or classmate == dulcie or term.is_last_day() { :spender } else { :saver }
+// The classmates, in seat order. Dread is how many points she'd give up to avoid going home alone.
+// A short list holds the animals back for everyone, so if they were all bold, the player's own list
+// would hardly matter.
+pub table Character | dread: Int | habit: Habit {
+  agnes             | 200        | :saver
+  briar             | 5          | :spender
+  cora              | 60         | :saver
+  dulcie            | 15         | :spender
+  edith             | 30         | :saver
+}
+
+pub fn character(classmate: Apprentice) -> Character {
+  require classmate != player
+
+  Character.all[classmate - 1]
+}
+
+expect classmates.all(seat => character(seat).name == apprentice_names[seat].lower_ascii())
+
+// On the last day, nobody saves.
+pub fn todays_habit(classmate: Apprentice, term: Term) -> Habit {
+  if term.is_last_day() { :spender } else { character(classmate).habit }
 }
 
 // The place that she feeds her way up to, with these treats. First place is 0.
@@ -41,5 +59,5 @@ pub fn is_predictable(apprentice: Apprentice, term: Term) -> Bool {
 // Where anyone can tell that she'll climb to today, from the treats that the standings show.
 pub fn foreseen_place(classmate: Apprentice, term: Term, from: Seat) -> Seat {
   treats = term.morning_treats(classmate) - ask_price
-  habit(classmate, term).climb(from, treats)
+  todays_habit(classmate, term).climb(from, treats)
 }
