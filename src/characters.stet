@@ -4,6 +4,9 @@ import ./cast { Apprentice, Seat, apprentice_names, classmates, player }
 import ./purchases { ask_price, feed_price }
 import ./term { Term }
 
+// Her favorites are this many of her first wishes. On a single day, she feeds only those.
+pub const favorite_count = 2
+
 // How she feeds her first wish in a term.
 pub type Habit = spender | saver
 

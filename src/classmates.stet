@@ -1,7 +1,7 @@
 // How the computer's apprentices play. Each decides from her own notebook.
 import random { Rng }
 import ./cast { Animal, Apprentice, class_size, classmates, player }
-import ./characters { character, todays_habit }
+import ./characters { character, favorite_count, todays_habit }
 import ./day { Day }
 import ./purchases { Purchase, price }
 import ./registrar { Lists }
@@ -51,19 +51,20 @@ fn single_day_options(
 ) -> List<Purchase> {
   claim every option in result { option is not :tempt(_, _) }
 
+  favorites = ranking[..favorite_count]
   var options = List<Purchase>()
-  for animal in ranking[..2] {
+  for animal in favorites {
     if notebook.animals[animal] is none { options.push(:ask(:animal(animal))) }
   }
 
-  rivals_ahead = ranking[..2].filter_map(
+  rivals_ahead = favorites.filter_map(
     animal => notebook.animals[animal].map(tastes => (place(tastes, classmate), animal))
   )
   for (rivals, animal) in rivals_ahead.sorted_by(((rivals, _)) => rivals) {
     if rivals > 0 { options.push(:feed(animal)) }
   }
 
-  for animal in ranking[2..] {
+  for animal in ranking[favorite_count..] {
     if notebook.animals[animal] is none { options.push(:ask(:animal(animal))) }
   }
 
@@ -85,10 +86,10 @@ fn term_options(
     option == :ask(:animal(ranking[0])) or option == :feed(ranking[0])
   }
 
-  favorite = ranking[0]
-  tastes = notebook.animals[favorite] else return [:ask(:animal(favorite))]
+  first_wish = ranking[0]
+  tastes = notebook.animals[first_wish] else return [:ask(:animal(first_wish))]
   at = place(tastes, classmate)
-  if todays_habit(classmate, notebook.term).climb(at, treats) < at { return [:feed(favorite)] }
+  if todays_habit(classmate, notebook.term).climb(at, treats) < at { return [:feed(first_wish)] }
   if not notebook.term.is_last_day() { return [] }
   ranking.filter(animal => notebook.animals[animal] is none).map(animal => :ask(:animal(animal)))
 }

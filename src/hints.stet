@@ -2,7 +2,7 @@
 // lean toward those who want them least, so a ranking hints at who will propose to its holder.
 import random { Rng }
 import ./cast { Animal, Apprentice, Seat, class_size, classmates, seats, species }
-import ./characters { foreseen_place, is_predictable }
+import ./characters { favorite_count, foreseen_place, is_predictable }
 import ./wishes { Notebook, Ranking, move_up, place }
 
 // More rounds than this make no difference to the odds.
@@ -157,7 +157,8 @@ fn Guess.chance_of_deal(self, animal: Animal, ranking: [Seat]) -> F64 {
   for _, seat in reverse ranking {
     wish = @places[seat][animal]
     var appeal = if @is_single_day { day_appeals[animal][wish] } else { term_appeals[animal][wish] }
-    if wish < 2 and seat != @guesser and @climbs[seat] is none { appeal *= feeding_appeals[animal] }
+    may_have_fed = wish < favorite_count and seat != @guesser and @climbs[seat] is none
+    if may_have_fed { appeal *= feeding_appeals[animal] }
     total += appeal
     chance *= appeal / total
   }

@@ -1,7 +1,7 @@
 // Tests a list by running the registrar on days that agree with what an apprentice knows.
 import random { Rng }
 import ./cast { Animal, Apprentice, Seat, class_size, classmates, seats }
-import ./characters { foreseen_place, is_predictable }
+import ./characters { favorite_count, foreseen_place, is_predictable }
 import ./hints
 import ./registrar { Lists }
 import ./scores
@@ -32,23 +32,14 @@ pub fn imagine(notebook: Notebook, apprentice: Apprentice, dice: Rng) -> Outlook
   Outlook { apprentice, ranking, days }
 }
 
-// She expects each of the others to shorten her list, and to have fed one of her two favorites,
-// unless the rules say just how she feeds.
+// She expects each of the others to have fed an animal, and to shorten her list.
 fn imagine_day(notebook: Notebook, apprentice: Apprentice, edit rng: Rng) -> Lists {
   claim agrees_with(notebook, result)
 
   // The animals took their leanings, and the classmates fed them, before anyone was tempted.
   var guess = hints.guess_wishes(notebook.untempted(), apprentice, edit rng).imagine(edit rng)
   feed_by_habit(edit guess, notebook, apprentice)
-  for other in seats {
-    fed = guess.apprentices[other][rng.below(2)]
-    if other != apprentice
-        and not is_predictable(other, notebook.term)
-        and notebook.animals[fed] is none
-        and place(guess.animals[fed], other) > 0 {
-      move_up(edit guess.animals[fed], other)
-    }
-  }
+  feed_at_random(edit guess, notebook, apprentice, edit rng)
 
   for seat in 0..class_size {
     if notebook.apprentices[seat] is some(known) { guess.apprentices[seat] = known }
@@ -59,7 +50,8 @@ fn imagine_day(notebook: Notebook, apprentice: Apprentice, edit rng: Rng) -> Lis
   lists
 }
 
-// The classmates take their turns. A ranking that's in the notebook shows their feeding already.
+// Those whose feeding she can foresee take their turns, as the classmates do in a term. A ranking
+// that's in the notebook shows their feeding already.
 fn feed_by_habit(edit guess: Wishes, notebook: Notebook, guesser: Apprentice) {
   claim every seat in 0..class_size {
     if notebook.animals[seat] is not none { guess.animals[seat] == (old guess).animals[seat] }
@@ -73,6 +65,25 @@ fn feed_by_habit(edit guess: Wishes, notebook: Notebook, guesser: Apprentice) {
         // allow(slow-guard): a ranking has only six names
         move_up(edit guess.animals[fed], other)
       }
+    }
+  }
+}
+
+// Each of those whose feeding she can't foresee feeds one of her favorites once. That's everyone
+// else on a single day, and the player in a term.
+fn feed_at_random(edit guess: Wishes, notebook: Notebook, guesser: Apprentice, edit rng: Rng) {
+  claim every seat in 0..class_size {
+    if notebook.animals[seat] is not none { guess.animals[seat] == (old guess).animals[seat] }
+  }
+
+  for other in seats {
+    // This rolls even for those who don't feed. Skipping a roll would change every seed's odds.
+    fed = guess.apprentices[other][rng.below(favorite_count)]
+    if other != guesser
+        and not is_predictable(other, notebook.term)
+        and notebook.animals[fed] is none
+        and place(guess.animals[fed], other) > 0 {
+      move_up(edit guess.animals[fed], other)
     }
   }
 }
