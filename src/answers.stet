@@ -12,7 +12,7 @@ pub fn answer(edit day: Day, command: Command) -> Text? {
 
   // Only a purchase or an undo changes anything, and it's made once, with the player's own treats.
   claim if command is not (:buy(_) | :undo) { identical(day, old day) }
-  claim if command is :buy(purchase) { identical(day, (old day).after(player, purchase)) }
+  claim if command is :buy(purchase) { identical(day, (old day).after_purchase(player, purchase)) }
   claim if command is :undo { identical(day, (old day).after_undo()) }
 
   // A ranking that the player has seen stays paid for.

@@ -90,7 +90,7 @@ pub fn Day.buy(edit self, buyer: Apprentice, purchase: Purchase) {
 }
 
 // The day as it would be after the purchase, or after its refusal.
-pub fn Day.after(self, buyer: Apprentice, purchase: Purchase) -> Day {
+pub fn Day.after_purchase(self, buyer: Apprentice, purchase: Purchase) -> Day {
   var day = self
   day.buy(buyer, purchase) catch _ {}
   day

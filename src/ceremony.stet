@@ -158,12 +158,13 @@ fn hindsight(ranking: Ranking, lists: Lists) -> Text {
   (submitted, best) = (lists.apprentices[player], outlook.best_list(0))
   var lines: List<Text> = ["IN HINDSIGHT"]
   if submitted != ranking {
-    lines.push("  Honesty would have brought you {prize(outlook, ranking)}.")
+    lines.push("  Honesty would have brought you {familiar_and_points(outlook, ranking)}.")
   }
 
   lines.push(
     if outlook.worth(best, 0) > outlook.worth(submitted, 0) {
-      "  The best you could have had was {prize(outlook, best)}, with this list:\n  {list_animals(best)}."
+      missed = familiar_and_points(outlook, best)
+      "  The best you could have had was {missed}, with this list:\n  {list_animals(best)}."
     } else {
       "  No list would have earned you more than yours did."
     }
@@ -172,7 +173,7 @@ fn hindsight(ranking: Ranking, lists: Lists) -> Text {
   lines.join("\n")
 }
 
-fn prize(outlook: Outlook, list: [Animal]) -> Text {
+fn familiar_and_points(outlook: Outlook, list: [Animal]) -> Text {
   familiar = outlook.outcomes(list)[0]
   name = if familiar is some(animal) { animal_names[animal] } else { "nobody" }
   "{name} ({scores.points(outlook.ranking, familiar).with_noun("point", "points")})"

@@ -81,12 +81,12 @@ test "hindsight names a better list only if there was one" {
 
 test "the Golden Cauldron goes to all in first place" {
   nobody = Lists { apprentices: [[]; class_size], animals: [[]; class_size] }
-  last_day = Day.new(7, Term.after(Day.new(7, Term.new(2)), nobody))
-  expect cauldron(Term.after(last_day, nobody))
+  last_day = Day.new(7, Term.after_day(Day.new(7, Term.new(2)), nobody))
+  expect cauldron(Term.after_day(last_day, nobody))
     == "The Golden Cauldron goes to you, Agnes, Briar, Cora, Dulcie and Edith!"
 
   var lists = nobody
   lists.apprentices[2] = [0]
   lists.animals[0] = [2]
-  expect cauldron(Term.after(last_day, lists)) == "The Golden Cauldron goes to Briar."
+  expect cauldron(Term.after_day(last_day, lists)) == "The Golden Cauldron goes to Briar."
 }

@@ -77,13 +77,15 @@ test "in a term, each classmate spends just as the rules say" (seed: Int, is_idl
     model.buy(classmate, :ask(:animal(wished[0])))
     rivals_ahead = place(model.wishes.animals[wished[0]], classmate)
     if is_last_day or cast.apprentice_names[classmate] is "Briar" | "Dulcie" {
-      for _ in 0..5 { model = model.after(classmate, :feed(wished[0])) }
+      for _ in 0..5 { model = model.after_purchase(classmate, :feed(wished[0])) }
     } else if 2 * (rivals_ahead - 1) <= model.treats_left(classmate) {
       for _ in 1..rivals_ahead { model.buy(classmate, :feed(wished[0])) }
     }
 
     if is_last_day {
-      for animal in wished[1..] { model = model.after(classmate, :ask(:animal(animal))) }
+      for animal in wished[1..] {
+        model = model.after_purchase(classmate, :ask(:animal(animal)))
+      }
     }
   }
 

@@ -8,7 +8,7 @@ pub fn idle_term(seed: Int, length: Length, days_played: Int) -> Term {
   var so_far = Term.new(length)
   for _ in 0..days_played {
     today = Day.new(seed, so_far)
-    so_far = Term.after(today, today.wishes.honest_lists())
+    so_far = Term.after_day(today, today.wishes.honest_lists())
   }
 
   so_far
@@ -20,7 +20,7 @@ pub fn played_term(seed: Int, length: Length, days_played: Int) -> Term {
   for _ in 0..days_played {
     var today = Day.new(seed, so_far)
     classmates.spend_treats(edit today)
-    so_far = Term.after(today, today.wishes.honest_lists())
+    so_far = Term.after_day(today, today.wishes.honest_lists())
   }
 
   so_far

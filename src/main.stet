@@ -98,8 +98,8 @@ fn play(take day: Day, edit input: io.Reader) -> Term? {
   }
 
   // The term goes on from just the day and the lists that the ceremony had.
-  claim before Term.after(today, lists) { ceremony.announce(today, lists) returned _ }
-  claim if succeeds and result is some(evening) { Term.after returned evening }
+  claim before Term.after_day(today, lists) { ceremony.announce(today, lists) returned _ }
+  claim if succeeds and result is some(evening) { Term.after_day returned evening }
 
   // The classmates have had their one turn before the player is shown anything of the day.
   claim classmates.spend_treats.calls.size <= 1
@@ -122,7 +122,7 @@ fn play(take day: Day, edit input: io.Reader) -> Term? {
     if command is :submit(list) {
       lists = classmates.collect_lists(day, list)
       Console.print(ceremony.announce(day, lists))
-      evening = Term.after(day, lists)
+      evening = Term.after_day(day, lists)
       if not evening.is_single_day() { say("\n{pages.standings(evening)}") }
       return evening
     }

@@ -33,7 +33,11 @@ pub proof fn purchases_keep_secrets(
     and not buys_a_difference(day, other_day, buyer, purchase)
 
   claim day.refusal(buyer, purchase) == other_day.refusal(buyer, purchase)
-  claim look_alike(day.after(buyer, purchase), other_day.after(buyer, purchase), buyer)
+  claim look_alike(
+    day.after_purchase(buyer, purchase),
+    other_day.after_purchase(buyer, purchase),
+    buyer,
+  )
 
   prove every seat in 0..class_size {
     day.knows(buyer, :animal(seat)) == other_day.knows(buyer, :animal(seat))
@@ -43,8 +47,8 @@ pub proof fn purchases_keep_secrets(
   // She knows the same rankings on both days, so both refuse alike, and they go on agreeing.
   prove day.refusal(buyer, purchase) == other_day.refusal(buyer, purchase)
 
-  if day.after(buyer, purchase) returns next {
-    if other_day.after(buyer, purchase) returns other_next {
+  if day.after_purchase(buyer, purchase) returns next {
+    if other_day.after_purchase(buyer, purchase) returns other_next {
       prove every seat in 0..class_size {
         next.knows(buyer, :animal(seat)) == other_next.knows(buyer, :animal(seat))
           and next.knows(buyer, :apprentice(seat)) == other_next.knows(buyer, :apprentice(seat))

@@ -82,10 +82,10 @@ test "tempting a classmate changes nobody's guesses at anyone else's list" (
   asked: Animal?,
 ) {
   term = each(Term.new(1), played_term(seed, 5, 2))
-  var day = Day.new(seed, term).after(player, :ask(:apprentice(tempted)))
-  if asked is some(animal) { day = day.after(guesser, :ask(:animal(animal))) }
+  var day = Day.new(seed, term).after_purchase(player, :ask(:apprentice(tempted)))
+  if asked is some(animal) { day = day.after_purchase(guesser, :ask(:animal(animal))) }
   before = imagine(day.notebook(guesser), guesser, day.dice[guesser])
-  for animal in offers { day = day.after(player, :tempt(tempted, animal)) }
+  for animal in offers { day = day.after_purchase(player, :tempt(tempted, animal)) }
   after = imagine(day.notebook(guesser), guesser, day.dice[guesser])
   for at, guess in after.days {
     expect guess.animals == before.days[at].animals
@@ -110,8 +110,8 @@ fn worst_error(
   for seed in 0..day_count {
     var day = Day.new(seed, term)
     classmates.spend_treats(edit day)
-    day = day.after(player, :ask(:animal(asked)))
-    for purchase in purchases { day = day.after(player, purchase) }
+    day = day.after_purchase(player, :ask(:animal(asked)))
+    for purchase in purchases { day = day.after_purchase(player, purchase) }
     notebook = day.notebook(guesser)
     var dice = copy day.dice[guesser]
     guess = imagine_day(notebook, guesser, edit dice)
@@ -166,8 +166,8 @@ test "the player's feeding changes none of her guesses at anyone else's list" (
   classmates.spend_treats(edit day)
   day.buy(player, :ask(:animal(fed)))
   before = imagine(day.notebook(player), player, day.dice[player])
-  day = day.after(player, :feed(fed))
-  if is_fed_twice { day = day.after(player, :feed(fed)) }
+  day = day.after_purchase(player, :feed(fed))
+  if is_fed_twice { day = day.after_purchase(player, :feed(fed)) }
   after = imagine(day.notebook(player), player, day.dice[player])
   for at, guess in after.days {
     expect guess.apprentices == before.days[at].apprentices

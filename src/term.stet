@@ -93,7 +93,7 @@ pub fn Term.champions(self) -> List<Apprentice> {
 }
 
 // The day's term, once these lists have been handed in and matched.
-pub fn Term.after(day: Day, lists: Lists) -> Term {
+pub fn Term.after_day(day: Day, lists: Lists) -> Term {
   require not day.term.is_over()
 
   // It gains one evening, with the scores that the day's true wishes give and all that was spent.

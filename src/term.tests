@@ -10,7 +10,7 @@ test "saved treats can all be spent, and no more" {
   for seat in 1..5 { today.buy(player, :ask(:apprentice(seat))) }
   expect today.buy(player, :ask(:apprentice(5))) fails :too_few_treats
 
-  tomorrow = Day.new(7, Term.after(today, today.wishes.honest_lists()))
+  tomorrow = Day.new(7, Term.after_day(today, today.wishes.honest_lists()))
   expect seats.map(seat => tomorrow.treats_left(seat)) == [5, 15, 15, 15, 15, 15]
   expect tomorrow.notebook(player).animals.all(ranking => ranking is none)
   expect tomorrow.notebook(player).apprentices.count(ranking => ranking is not none) == 1
@@ -33,7 +33,7 @@ test "scores and treats add up over a term, and play changes no deal" (
       treats[buyer] -= if purchase is :feed(_) { 2 } else { 1 }
     }
 
-    so_far = Term.after(today, lists)
+    so_far = Term.after_day(today, lists)
     for row in scores.standings(today.wishes, registrar.register(lists).matching) {
       totals[row.apprentice].own += row.score.own
       totals[row.apprentice].familiar += row.score.familiar

@@ -6,7 +6,7 @@ part of day
 pub proof fn undo_leaves_no_trace(day: Day, purchase: Purchase) {
   require purchase is not :ask(_) and day.refusal(player, purchase) is none
 
-  claim identical(day.after(player, purchase).after_undo(), day)
+  claim identical(day.after_purchase(player, purchase).after_undo(), day)
 
   match purchase {
     :ask(_) => {}
@@ -14,7 +14,7 @@ pub proof fn undo_leaves_no_trace(day: Day, purchase: Purchase) {
     :tempt(classmate, animal) => wishes.down_undoes_up(day.wishes.apprentices[classmate], animal)
   }
 
-  if day.after(player, purchase) returns bought {
+  if day.after_purchase(player, purchase) returns bought {
     prove bought.purchases[player].last() == purchase
     if bought.after_undo() returns undone { prove undone.purchases == day.purchases }
   }
@@ -25,8 +25,8 @@ pub proof fn undo_leaves_no_trace(day: Day, purchase: Purchase) {
 pub proof fn undo_looks_past_asks(day: Day, subject: Subject) {
   require day.refusal(player, :ask(subject)) is none
 
-  claim if day.after(player, :ask(subject)).after_undo() returns undone_last {
-    if day.after_undo().after(player, :ask(subject)) returns asked_last {
+  claim if day.after_purchase(player, :ask(subject)).after_undo() returns undone_last {
+    if day.after_undo().after_purchase(player, :ask(subject)) returns asked_last {
       identical(undone_last, asked_last)
     }
   }
