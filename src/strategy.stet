@@ -37,7 +37,8 @@ fn imagine_day(notebook: Notebook, apprentice: Apprentice, edit rng: Rng) -> Lis
   claim agrees_with(notebook, result)
 
   // The animals took their leanings, and the classmates fed them, before anyone was tempted.
-  var guess = hints.guess_wishes(notebook.untempted(), apprentice, edit rng).imagine(edit rng)
+  hinted = hints.guess_wishes(notebook.untempted(), apprentice, edit rng)
+  var guess = wishes.deal_unknown(hinted.apprentices, hinted.animals, edit rng)
   feed_by_habit(edit guess, notebook, apprentice)
   feed_at_random(edit guess, notebook, apprentice, edit rng)
 

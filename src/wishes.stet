@@ -9,7 +9,8 @@ pub type Ranking = List<Seat> where it.size == class_size and seats.all(seat => 
 
 pub data Wishes { apprentices: [Ranking; class_size], animals: [Ranking; class_size] }
 
-// The rankings that somebody knows.
+// All that one apprentice knows: her own ranking and those that she paid for, her own feeding, and
+// the term so far.
 pub data Notebook {
   apprentices: [Ranking?; class_size] = [none; class_size],
   animals: [Ranking?; class_size] = [none; class_size],
@@ -82,26 +83,33 @@ pub proof fn down_undoes_up(ranking: [Seat], seat: Seat) {
   claim moved_down(moved_up(ranking, seat), seat) == ranking
 }
 
-pub fn deal(edit rng: Rng) -> Wishes { Notebook {}.imagine(edit rng) }
+pub fn deal(edit rng: Rng) -> Wishes {
+  deal_unknown([none; class_size], [none; class_size], edit rng)
+}
 
-// Keeps the rankings that are known, and deals the others.
-pub fn Notebook.imagine(self, edit rng: Rng) -> Wishes {
+// Keeps the rankings that are known, and deals the others. Real days and guessed ones both come
+// from this, so that guesses follow the real odds.
+pub fn deal_unknown(
+  apprentices: [Ranking?; class_size],
+  animals: [Ranking?; class_size],
+  edit rng: Rng,
+) -> Wishes {
   claim every seat in 0..class_size {
-    if @apprentices[seat] is some(known) { result.apprentices[seat] == known }
+    if apprentices[seat] is some(known) { result.apprentices[seat] == known }
   }
 
   claim every seat in 0..class_size {
-    if @animals[seat] is some(known) { result.animals[seat] == known }
+    if animals[seat] is some(known) { result.animals[seat] == known }
   }
 
   var wishes = Wishes { apprentices: [seats; class_size], animals: [seats; class_size] }
   for seat in 0..class_size {
     // allow(slow-guard): a ranking has only six names
-    wishes.apprentices[seat] = @apprentices[seat] else rng.sample(seats, class_size)
+    wishes.apprentices[seat] = apprentices[seat] else rng.sample(seats, class_size)
   }
 
   for seat in 0..class_size {
-    wishes.animals[seat] = @animals[seat] else deal_animal(seat, wishes.apprentices, edit rng)
+    wishes.animals[seat] = animals[seat] else deal_animal(seat, wishes.apprentices, edit rng)
   }
 
   wishes

@@ -6,11 +6,13 @@ test "a seed always deals the same wishes" (seed: Int) {
 }
 
 test "what's known is kept" (seed: Int, seat: Seat) {
-  var rng = random.new(seed), notebook = Notebook {}
+  var rng = random.new(seed)
   truth = deal(edit rng)
-  notebook.apprentices[seat] = truth.apprentices[seat]
-  notebook.animals[seat] = truth.animals[seat]
-  guess = notebook.imagine(edit rng)
+  var apprentices: [Ranking?; class_size] = [none; class_size]
+  var animals: [Ranking?; class_size] = [none; class_size]
+  apprentices[seat] = truth.apprentices[seat]
+  animals[seat] = truth.animals[seat]
+  guess = deal_unknown(apprentices, animals, edit rng)
   expect guess.apprentices[seat] == truth.apprentices[seat]
   expect guess.animals[seat] == truth.animals[seat]
 }
