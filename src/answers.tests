@@ -1,9 +1,8 @@
 import ./classmates
-import ./helpers { played_term }
-import ./wishes { Notebook }
+import ./helpers { blank_notebook, played_term, single_day }
 
 test "the crystal ball goes by the rankings that were paid for, and no others" {
-  var day = Day.new(7), notebook = Notebook {}
+  var day = single_day(7), notebook = blank_notebook()
   notebook.apprentices[player] = [4, 2, 5, 1, 3, 0]
   blind = strategy.imagine(notebook, player, day.dice[player])
   expect answer(edit day, :try_list([4, 2])) == pages.crystal_ball(blind, [[4, 2]])
@@ -37,7 +36,7 @@ test "whatever is typed, odds are never shown without the warning straight after
   is_term: Bool,
   typed: [Command; 3],
 ) {
-  var day = if is_term { Day.new(seed, played_term(seed, 5, 2)) } else { Day.new(seed) }
+  var day = if is_term { Day.new(seed, played_term(seed, 5, 2)) } else { single_day(seed) }
   for command in typed {
     said = answer(edit day, command) else continue
     if command is not (:try_list(_) | :try_shortenings) {

@@ -1,9 +1,9 @@
-import ./helpers { idle_term, played_term }
+import ./helpers { blank_notebook, idle_term, played_term, single_day }
 import ./term { Length }
 
 test "classmates' lists depend on neither the player's list nor secrets that they lack" {
-  day = Day.new(7)
-  var other_day = Day.new(7)
+  day = single_day(7)
+  var other_day = single_day(7)
   other_day.buy(player, :ask(:animal(4)))
   other_day.buy(player, :feed(4))
   expect collect_lists(day, [0]).apprentices[1..]
@@ -11,7 +11,7 @@ test "classmates' lists depend on neither the player's list nor secrets that the
 }
 
 test "classmates spend all their treats on what's allowed, and none of the player's" (seed: Int) {
-  var day = Day.new(seed)
+  var day = single_day(seed)
   spend_treats(edit day)
   expect classmates.all(classmate => day.treats_left(classmate) == 0)
   expect day.treats_left(player) == 5
@@ -21,7 +21,7 @@ test "classmates spend all their treats on what's allowed, and none of the playe
 }
 
 test "a classmate asks her two favorites, and feeds the likelier one until she's first" {
-  var notebook = Notebook {}
+  var notebook = blank_notebook()
   notebook.apprentices[1] = [3, 4, 0, 1, 2, 5]
   expect next_purchase(notebook, 1, 6) == :ask(:animal(3))
   notebook.animals[3] = [0, 2, 3, 1, 4, 5]
@@ -38,7 +38,7 @@ test "classmates do shorten and reorder their lists, Briar most boldly and Agnes
   set_time_limit(120s)
   var shortened = 0, reordered = 0, names_listed = [0; class_size]
   for seed in 0..6 {
-    var day = Day.new(seed)
+    var day = single_day(seed)
     spend_treats(edit day)
     lists = collect_lists(day, [0])
     for classmate in classmates {

@@ -41,7 +41,7 @@ pub fn Mistake.message(self) -> Text {
 fn quoted(word: Str) -> Text { "\"{printf.replace_control_chars(word)}\"" }
 
 // Case and commas don't matter. A blank line gives none.
-pub fn parse(line: Str, term: Term = Term.new(1)) -> Command? {
+pub fn parse(line: Str, term: Term) -> Command? {
   plain = line.lower_ascii().replace(",", " ")
   typed = plain.words().list()
   verb = try typed.first()

@@ -1,8 +1,11 @@
+// Reads the line as on a single day.
+fn parsed(line: Str) -> Command? { parse(line, Term.new(1)) }
+
 test "a list may have commas, capitals and initials" {
-  expect parse("submit Soot Quill Wart") == :submit([1, 2, 5])
-  expect parse("  SUBMIT s,qu , w\t") == :submit([1, 2, 5])
-  expect parse("try w s") == :try_list([5, 1]) and parse("try") == :try_shortenings
-  expect parse(" ") is none
+  expect parsed("submit Soot Quill Wart") == :submit([1, 2, 5])
+  expect parsed("  SUBMIT s,qu , w\t") == :submit([1, 2, 5])
+  expect parsed("try w s") == :try_list([5, 1]) and parsed("try") == :try_shortenings
+  expect parsed(" ") is none
 }
 
 test "no two of the cast share an initial" {
@@ -11,25 +14,25 @@ test "no two of the cast share an initial" {
 }
 
 test "a bad list is refused" {
-  expect parse("submit") fails Mistake.usage(_)
-  expect parse("submit soot s") fails Mistake.named_twice(1)
-  expect parse("submit sooty") fails Mistake.unknown_animal("sooty")
-  expect parse("submit agnes") fails Mistake.unknown_animal("agnes")
+  expect parsed("submit") fails Mistake.usage(_)
+  expect parsed("submit soot s") fails Mistake.named_twice(1)
+  expect parsed("submit sooty") fails Mistake.unknown_animal("sooty")
+  expect parsed("submit agnes") fails Mistake.unknown_animal("agnes")
 }
 
 test "each purchase takes the right kind and number of names" {
-  expect parse("ask soot") == :buy(:ask(:animal(1)))
-  expect parse("ask Cora") == :buy(:ask(:apprentice(3)))
-  expect parse("feed w") == :buy(:feed(5))
-  expect parse("tempt e q") == :buy(:tempt(5, 2))
-  expect parse(each("ask", "ask s q", "feed", "tempt a")) fails Mistake.usage(_)
-  expect parse("ask zed") fails Mistake.unknown_name("zed")
-  expect parse("feed cora") fails Mistake.unknown_animal("cora")
-  expect parse("tempt soot cora") fails Mistake.unknown_apprentice("soot")
+  expect parsed("ask soot") == :buy(:ask(:animal(1)))
+  expect parsed("ask Cora") == :buy(:ask(:apprentice(3)))
+  expect parsed("feed w") == :buy(:feed(5))
+  expect parsed("tempt e q") == :buy(:tempt(5, 2))
+  expect parsed(each("ask", "ask s q", "feed", "tempt a")) fails Mistake.usage(_)
+  expect parsed("ask zed") fails Mistake.unknown_name("zed")
+  expect parsed("feed cora") fails Mistake.unknown_animal("cora")
+  expect parsed("tempt soot cora") fails Mistake.unknown_apprentice("soot")
 }
 
 test "no line can panic the parser, or get a control character echoed" (line: Text) {
-  _ = parse(
+  _ = parsed(
     each("", "submit ", "try ", "ask ", "feed ", "tempt ", "tempt a ") + line
   ) catch mistake {
     expect not mistake.message().bytes.any(byte => byte < 32)

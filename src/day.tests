@@ -1,5 +1,5 @@
 import ./classmates
-import ./helpers { played_term }
+import ./helpers { played_term, single_day }
 import ./term { allowance }
 
 // With seed 7, the player is 1st for Mittens and 6th for Pudding.
@@ -9,7 +9,7 @@ const pudding: Animal = 4
 const agnes: Apprentice = 1
 
 test "feeding an animal moves the buyer up one place, until the treats run out" {
-  var day = Day.new(7)
+  var day = single_day(7)
   day.buy(player, :ask(:animal(pudding)))
   expect day.notebook(player).animals[pudding] == [5, 2, 1, 3, 4, 0]
   day.buy(player, :feed(pudding))
@@ -22,7 +22,7 @@ test "feeding an animal moves the buyer up one place, until the treats run out" 
 }
 
 test "tempting a classmate moves the animal up one place in her true wishes" {
-  var day = Day.new(7)
+  var day = single_day(7)
   day.buy(player, :ask(:apprentice(agnes)))
   expect day.wishes.apprentices[agnes] == [0, 1, 3, 2, 5, 4]
   day.buy(player, :tempt(agnes, soot))
@@ -31,7 +31,7 @@ test "tempting a classmate moves the animal up one place in her true wishes" {
 }
 
 test "a purchase that would do nothing, or give a secret away, is refused" {
-  var day = Day.new(7)
+  var day = single_day(7)
   expect day.buy(player, :feed(mittens)) fails :ask_first(:animal(0))
   expect day.buy(player, :tempt(agnes, mittens)) fails :ask_first(:apprentice(1))
   expect day.buy(player, :tempt(player, soot)) fails :own_wishes
@@ -43,7 +43,7 @@ test "a purchase that would do nothing, or give a secret away, is refused" {
 }
 
 test "purchases are taken back from the last, until only asks are left" {
-  var day = Day.new(7)
+  var day = single_day(7)
   expect day.take_back() fails :nothing_bought
   day.buy(player, :ask(:animal(pudding)))
   day.buy(player, :feed(pudding))
@@ -57,7 +57,7 @@ test "purchases are taken back from the last, until only asks are left" {
 }
 
 test "a classmate's purchase is never taken back" {
-  var day = Day.new(7)
+  var day = single_day(7)
   day.buy(agnes, :ask(:animal(pudding)))
   day.buy(agnes, :feed(pudding))
   expect day.take_back() fails :nothing_bought
@@ -111,7 +111,7 @@ fn look_the_same(day: Day, other_day: Day, seat: Apprentice) -> Bool {
 test "nobody's dice foretell the deal" {
   var guessed = 0
   for seed in 0..200 {
-    day = Day.new(seed)
+    day = single_day(seed)
     for dice in day.dice {
       var rng = copy dice
       guess = wishes.deal(edit rng)

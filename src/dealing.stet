@@ -2,7 +2,7 @@
 part of day
 
 // Deals the term's next day.
-pub fn Day.new(seed: Int, take term: Term = Term.new(1)) -> Day {
+pub fn Day.new(seed: Int, take term: Term) -> Day {
   claim result.term == term
   claim every seat in 0..class_size {
     result.purchases[seat].is_empty() and result.treats_left(seat) == term.treats_kept(seat) + 5

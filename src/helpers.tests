@@ -1,7 +1,13 @@
-// Terms for other tests to begin from.
+// Days, notebooks and terms for other tests to begin from.
 import ./classmates
 import ./day { Day }
 import ./term { Length, Term }
+import ./wishes { Notebook }
+
+pub fn single_day(seed: Int) -> Day { Day.new(seed, Term.new(1)) }
+
+// A single day's notebook, with no ranking in it.
+pub fn blank_notebook() -> Notebook { Notebook { term: Term.new(1) } }
 
 // The term after some days on which nobody spent or lied.
 pub fn idle_term(seed: Int, length: Length, days_played: Int) -> Term {

@@ -1,11 +1,11 @@
 import ./cast { player }
-import ./helpers { idle_term }
+import ./helpers { blank_notebook, idle_term }
 import ./term { Term }
 
 const mittens: Animal = 0
 
 fn notebook_with(mittens_ranking: Ranking, times_fed: Size) -> Notebook {
-  var notebook = Notebook {}
+  var notebook = blank_notebook()
   notebook.apprentices[player] = [1, 2, 0, 3, 4, 5]
   notebook.animals[mittens] = mittens_ranking
   notebook.times_fed[mittens] = times_fed

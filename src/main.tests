@@ -2,6 +2,7 @@
 // each subject.
 import server/scenarios { run_command }
 import ./games/expected { slipping_away }
+import ./helpers { single_day }
 
 pub fn with_game(scene: fn()) { scenarios.run(main, autostart: false, scene) }
 
@@ -28,13 +29,13 @@ test "before a list is in, only the opening, the prompts and the answers are pri
       "try", "undo", "ask p", "undo", "feed p", "undo", "feed p", "ask a", "tempt a s", "feed w",
       "try p q", "look", "rules", "?",
     ]
-    var day = Day.new(7)
+    var day = single_day(7)
     classmates.spend_treats(edit day)
     var expected =
       "{pages.welcome}\n\n{pages.notebook_page(day.notebook(player))}\n\n{pages.help(day.term)}\n\n"
     for line in lines {
       expected.add("{pages.prompt(day.treats_left(player))}\n")
-      command = commands.parse(line) else panic("no line is blank")
+      command = commands.parse(line, day.term) else panic("no line is blank")
       said = answers.answer(edit day, command) else panic("no line ends the day")
       expected.add("{said}\n\n")
     }

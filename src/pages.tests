@@ -1,5 +1,5 @@
 import random
-import ./helpers { played_term }
+import ./helpers { blank_notebook, played_term }
 import ./registrar { Lists }
 import ./strategy
 
@@ -27,7 +27,7 @@ test "the crystal ball's odds are just the shares of its guesses, so they add up
   seed: Int,
   list: List<Animal>,
 ) {
-  var notebook = Notebook {}
+  var notebook = blank_notebook()
   notebook.apprentices[player] = seats
   outlook = strategy.imagine(notebook, player, random.new(seed))
   outcomes = outlook.outcomes(list)

@@ -1,7 +1,7 @@
 import ./cast { player }
 import ./classmates
 import ./day { Day }
-import ./helpers { idle_term, played_term }
+import ./helpers { blank_notebook, idle_term, played_term }
 import ./purchases { Purchase }
 import ./term { Term }
 
@@ -49,14 +49,14 @@ test "lying could pay on most days, and the list stays honest on the others" {
 }
 
 test "an apprentice who dreads going home alone hands in a longer list" {
-  var notebook = Notebook {}
+  var notebook = blank_notebook()
   notebook.apprentices[0] = seats
   outlook = imagine(notebook, 0, random.stream(1, 1))
   expect outlook.best_list(0).size < outlook.best_list(1000).size
 }
 
 test "an apprentice who knows that her favorite loves her is sure of it" {
-  var notebook = Notebook {}
+  var notebook = blank_notebook()
   notebook.apprentices[0] = seats
   notebook.animals[0] = seats
   expect imagine(notebook, 0, random.stream(1, 1)).outcomes(seats).all(familiar => familiar == 0)

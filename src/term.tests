@@ -1,5 +1,5 @@
 import ./cast { player, seats }
-import ./helpers { idle_term }
+import ./helpers { idle_term, single_day }
 import ./purchases { Purchase }
 import ./wishes
 
@@ -48,7 +48,7 @@ test "scores and treats add up over a term, and play changes no deal" (
 }
 
 test "day 1 is the seed's single day" (seed: Int, length: Length) {
-  expect Day.new(seed, Term.new(length)).wishes == Day.new(seed).wishes
+  expect Day.new(seed, Term.new(length)).wishes == single_day(seed).wishes
 }
 
 test "on nearby seeds no two days share a deal, and nobody's dice foretell one" {

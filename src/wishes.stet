@@ -19,7 +19,7 @@ pub data Notebook {
   // How often the notebook's owner has fed each animal. She isn't told who else has.
   times_fed: [Size; class_size] = [0; class_size],
   // The term as it stood last evening, which everyone has seen in the standings.
-  term: Term = Term.new(1),
+  term: Term,
 }
 
 // The notebook as it would be if no apprentice had been tempted.
