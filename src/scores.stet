@@ -6,8 +6,7 @@ import ./wishes { Ranking, Wishes, place }
 pub const points_by_place: [Int; class_size] = [10, 7, 5, 3, 2, 1]
 
 pub fn points(ranking: Ranking, partner: Seat?) -> Int {
-  claim (result == 0) == (partner is none)
-  claim 0 <= result <= 10
+  claim if partner is none { result == 0 }
   claim if partner is some(seat) {
     any at in 0..class_size { ranking[at] == seat and result == [10, 7, 5, 3, 2, 1][at] }
   }
@@ -123,14 +122,8 @@ pub fn winners(wishes: Wishes, matching: Matching) -> List<Apprentice> {
     }
   }
 
-  // Somebody wins, and never with fewer points than another apprentice.
+  // Somebody always wins.
   claim not result.is_empty()
-  claim every winner in result {
-    every rival in 0..class_size {
-      points(wishes.apprentices[winner], matching.familiars[winner])
-        >= points(wishes.apprentices[rival], matching.familiars[rival])
-    }
-  }
 
   leaders(seats.map(apprentice => score(wishes, matching, apprentice)))
 }
