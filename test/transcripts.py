@@ -85,63 +85,82 @@ def check_hindsight(printed, lists, ranking):
         familiar = familiars_if_animals_propose({**lists, "You": names}).get("You")
         return (POINTS[ranking.index(familiar)], familiar) if familiar else (0, "nobody")
 
-    def prize(names):
+    def familiar_and_points(names):
         points, familiar = outcome(names)
         return f"{familiar} ({points} point{'' if points == 1 else 's'})"
 
     said = printed.split("IN HINDSIGHT\n")[1].split("\n\n")[0].splitlines()
     if lists["You"] != ranking:
-        assert said.pop(0) == f"  Honesty would have brought you {prize(ranking)}."
+        assert said.pop(0) == f"  Honesty would have brought you {familiar_and_points(ranking)}."
     best = max(EVERY_LIST, key=outcome)
     if outcome(best) == outcome(lists["You"]):
         assert said == ["  No list would have earned you more than yours did."]
     else:
-        assert said[0] == f"  The best you could have had was {prize(best)}, with this list:"
+        assert said[0] == f"  The best you could have had was {familiar_and_points(best)}, with this list:"
         assert outcome(re.findall(r"\w+", said[1])) == outcome(best)
 
 
-def check_day(printed):
-    lists, truth = read_lists(printed)
-    partners = follow_proposals(printed, lists)
-
+def check_matching(lists, partners):
+    """The matches are stable by the lists, and the animals have traded up as far as they can."""
     def prefers(chooser, other):
         wanted = lists[chooser]
         return other in (wanted[:wanted.index(partners[chooser])] if chooser in partners else wanted)
 
+    assert not any(prefers(a, b) and prefers(b, a) for a in APPRENTICES for b in ANIMALS)
+    assert familiars_if_animals_propose(lists) == {a: partners[a] for a in APPRENTICES if a in partners}
+
+
+def true_scores(truth, partners):
+    """Returns each apprentice's points, along with her familiar's."""
     def points(name):
         return POINTS[truth[name].index(partners[name])] if name in partners else 0
 
-    def score(apprentice):
-        return points(apprentice), points(partners.get(apprentice))
+    return {name: (points(name), points(partners.get(name))) for name in APPRENTICES}
 
-    def rank(apprentice):
-        return 1 + sum(score(rival) > score(apprentice) for rival in APPRENTICES)
 
-    assert not any(prefers(a, b) and prefers(b, a) for a in APPRENTICES for b in ANIMALS)
-    assert familiars_if_animals_propose(lists) == {a: partners[a] for a in APPRENTICES if a in partners}
+def ranks_by(scores):
+    """Returns each apprentice's place, which is one more than the number who beat her."""
+    return {name: 1 + sum(rival > score for rival in scores.values()) for name, score in scores.items()}
+
+
+def check_scoreboard(printed, truth, partners, scores):
+    """Each apprentice has her true row, best first, and each animal with no owner is named."""
+    ranks = ranks_by(scores)
     rows = [row for row in section(printed, "THE SCORES", "The Silver") if re.match(r" +\d\.", row[1])]
     assert sorted(names[0] for names, _ in rows) == sorted(APPRENTICES)
     for (apprentice, *familiar), line in rows:
         assert familiar == ([partners[apprentice]] if apprentice in partners else []), line
-        familiars_points = str(points(familiar[0])) if familiar else "-"
-        assert line.split()[-2:] == [str(points(apprentice)), familiars_points], line
+        points, familiars_points = scores[apprentice]
+        assert line.split()[-2:] == [str(points), str(familiars_points) if familiar else "-"], line
         wish = ORDINALS[truth[apprentice].index(familiar[0])] if familiar else "-"
-        assert line.split()[0] == f"{rank(apprentice)}." and line.split()[-3] == wish, line
-    assert [rank(names[0]) for names, _ in rows] == sorted(map(rank, APPRENTICES))
+        assert line.split()[0] == f"{ranks[apprentice]}." and line.split()[-3] == wish, line
+    assert [ranks[names[0]] for names, _ in rows] == sorted(ranks.values())
     assert re.findall(r"(\w+) the \w+ stays in", printed) == [a for a in ANIMALS if a not in partners]
+
+
+def check_broom(printed, scores):
+    """The Silver Broom goes to all in first place."""
     winners = re.search(r"The Silver Broom goes to (.*)[.!]", printed)[1].replace("you", "You")
-    assert re.split(", | and ", winners) == [name for name in APPRENTICES if rank(name) == 1]
+    assert re.split(", | and ", winners) == [name for name, rank in ranks_by(scores).items() if rank == 1]
+
+
+def check_day(printed):
+    """Checks one day's notebook and ceremony, and returns its lists and scores."""
+    lists, truth = read_lists(printed)
+    partners = follow_proposals(printed, lists)
+    scores = true_scores(truth, partners)
     check_notebook(printed, truth)
+    check_matching(lists, partners)
+    check_scoreboard(printed, truth, partners, scores)
+    check_broom(printed, scores)
     check_hindsight(printed, lists, truth["You"])
-    return lists, {name: score(name) for name in APPRENTICES}
+    return lists, scores
 
 
 def standings_table(heading, totals, treats):
-    def rank(name):
-        return 1 + sum(rival > totals[name] for rival in totals.values())
-
-    rows = [f"  {rank(name)}.  {name:10}  {totals[name][0]:6}  {totals[name][1]:17}  {treats[name]:11}\n"
-            for name in sorted(APPRENTICES, key=rank)]
+    ranks = ranks_by(totals)
+    rows = [f"  {ranks[name]}.  {name:10}  {totals[name][0]:6}  {totals[name][1]:17}  {treats[name]:11}\n"
+            for name in sorted(APPRENTICES, key=ranks.get)]
     return f"THE STANDINGS ({heading})\n      Apprentice  Points  Familiars' points  Treats kept\n{''.join(rows)}"
 
 
