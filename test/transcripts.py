@@ -73,11 +73,12 @@ def familiars_if_animals_propose(lists):
 
 
 def check_notebook(printed, truth):
-    """The last notebook shows the true wishes that were paid for, and hides the others."""
-    spending, _ = section(printed, "THE TREATS", "THE LISTS")[0]
+    """The last notebook shows the player's true wishes and those that she asked for, and no others."""
+    _, spending = section(printed, "THE TREATS", "THE LISTS")[0]
+    known = ["You", *re.findall(r"asked (\w+)", spending)]
     last_look = printed[printed.rindex("YOUR NOTEBOOK"):]
     shown = {names[0]: names[1:] for names, _ in section(last_look, "best first)", "What now?")}
-    assert shown == {name: truth[name] if name in spending else [] for name in truth}
+    assert shown == {name: truth[name] if name in known else [] for name in truth}
 
 
 def check_hindsight(printed, lists, ranking):
@@ -251,6 +252,9 @@ for seed in [*range(40), -2**63, 2**63 - 1]:
         assert lists["You"] == submitted
         classmates_lists.append([lists[name] for name in APPRENTICES[1:]])
     assert classmates_lists[0] == classmates_lists[1]
+
+print("seed 7, tempting with an animal that wasn't asked")
+check_day(play(7, ["ask Agnes", "tempt Agnes Wart", "look", "submit Pudding Quill"]))
 
 for seed, length in [(0, 2), (1, 2), (2, 3), (7, 5), (33, 5), (-2**63, 4), (2**63 - 1, 30)]:
     print("seed", seed, "days", length)
