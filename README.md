@@ -56,7 +56,7 @@ a classmate's list, and classmates may reorder their lists or skip names in them
 
 Animals lean toward those who want them least, so the ball reads each ranking that you've asked for as
 a hint of who your rivals are. Your classmates do the same. These are its average odds of going home
-alone on seeds 1 to 400, as `PROGRAM=tmp/main slow/odds.py 1 400` measures them:
+alone on seeds 1 to 400, as `PROGRAM=tmp/main test/odds.py --seeds 1 400 --days 1` measures them:
 
 | You | And list | The ball says | It happens |
 |-|-|-|-|
@@ -73,7 +73,7 @@ little for choosing among the rows of `try`. On those days, following the best r
 
 In a term, the guesses allow for the classmates' feeding, going by the treats in the standings. These
 are the same odds over the 1,000 days of five-day terms on seeds 1 to 200, as
-`PROGRAM=tmp/main slow/term_odds.py 1 200` measures them:
+`PROGRAM=tmp/main test/odds.py --seeds 1 200 --days 5` measures them:
 
 | Each day, you | And list | The ball says | It happens |
 |-|-|-|-|
@@ -176,9 +176,9 @@ tested.
   checks this on the built program, and needs python3.
 - Hindsight is right about what honesty would have brought, and no list beats the one that it names.
 - Tempting a classmate, or feeding an animal, changes none of your guesses at anyone else's list.
-- In each row of the tables above, the ball is within 10 points over 200 single days (slow/odds.py),
-  and over 40 five-day terms (slow/term_odds.py). A quick check, which runs with the other tests, holds
-  it to 15 points over 60 single days and 12 such terms (test/quick_odds.py).
+- In each row of the tables above, the ball is within 10 points over 200 single days,
+  and over 40 five-day terms (slow/odds.sh). A quick check, which runs with the other tests, holds
+  it to 15 points over 60 single days and 12 such terms (test/odds.py).
 - Whoever a known animal puts in each place wants it about as often in anyone's guesses as in truth.
 - With a full or swayed notebook, a whole day takes under a second of work. It's a tenth or two.
 - Day 1 of a term is the seed's single day, and terms on nearby seeds share no days.
@@ -189,7 +189,7 @@ tested.
   hand in shortened and reordered lists.
 - The deal, the prices, the crystal ball's sums and its warning, and the exit codes.
 
-The gate doesn't run the scripts in slow/, which take a minute each, so run them before a change lands.
+The gate doesn't run slow/odds.sh, which takes over a minute, so run it before a change lands.
 
 That a ranking names all six of the other side is checked at run time.
 

@@ -1,12 +1,13 @@
 #!/usr/bin/env python3
 """Plays many days with the built program, and checks the crystal ball against what happens.
 
-It plays seeds 0 to 199, unless it's given a first and a last.
+With no arguments, it makes a quick check, to catch odds that go badly wrong. Given seeds, it holds
+the odds on those to README.md's limit.
 """
+import argparse
 import os
 import re
 import subprocess
-import sys
 from concurrent.futures import ThreadPoolExecutor
 
 CLASSMATES = ["Agnes", "Briar", "Cora", "Dulcie", "Edith"]
@@ -73,13 +74,12 @@ def going_home_alone(plan, seed, length):
     return days
 
 
-# Over 200 days, chance alone makes a difference of about 3 points.
-def check(default_seeds, length, limit=10):
-    first, last = map(int, sys.argv[1:] or default_seeds)
+def check(seeds, length, limit):
+    """For each plan, the odds of going home alone average within `limit` points of what happens."""
     errors = []
     with ThreadPoolExecutor(os.cpu_count()) as pool:
         for name, plan in PLANS.items():
-            days = sum(pool.map(lambda seed: going_home_alone(plan, seed, length), range(first, last + 1)), [])
+            days = sum(pool.map(lambda seed: going_home_alone(plan, seed, length), seeds), [])
             foretold, happened = (sum(column) / len(days) for column in zip(*days))
             print(f"{name}: foretold {foretold:.0f}%, happened {happened:.0f}%")
             errors.append(abs(foretold - happened))
@@ -87,5 +87,17 @@ def check(default_seeds, length, limit=10):
     assert max(errors) < limit
 
 
-if __name__ == "__main__":
-    check([0, 199], length=1)
+parser = argparse.ArgumentParser(description=__doc__)
+parser.add_argument("--seeds", type=int, nargs=2, metavar=("FIRST", "LAST"))
+parser.add_argument("--days", type=int, help="the length of each seed's game")
+options = parser.parse_args()
+if (options.seeds is None) != (options.days is None):
+    parser.error("--seeds and --days go together")
+
+# Chance alone makes a difference of about 3 points over 200 days, and about 6 over 60.
+if options.seeds:
+    first, last = options.seeds
+    check(range(first, last + 1), options.days, limit=10)
+else:
+    check(range(60), length=1, limit=15)
+    check(range(12), length=5, limit=15)
