@@ -1,90 +1,78 @@
 # Registration Day for Familiars
 
-A matchmaking contest at the terminal. You and five computer classmates each rank six cats, owls and
-toads, and each animal ranks you. Spend five treats to learn or sway those rankings, then hand in a
-list that needn't be honest. The registrar prints every proposal and jilting as the animals trade up
-to better owners, and scores everyone by their true wishes.
+This is a matchmaking game for the terminal, about when it pays to lie about what you want. You and
+five computer classmates each wish for one of six cats, owls and toads, and each animal ranks the six
+of you. You spend treats to learn or sway those rankings, and then hand in a list that needn't be
+honest. If you name every animal, they may pass you down to your last choice. If you name too few,
+you may go home alone.
 
-Name every animal, and they may pass you down to your last choice. Name too few, and you may go home
-alone.
-
-## Playing
-
-    stet build
-    tmp/main             # a random day
-    tmp/main --seed 7    # the same day each time
-    tmp/main --days 5    # a term of five days
+## Playing a day
+Build the game with `stet build`, and run `tmp/main` for a random day. Everyone has five treats, and
+you type one command on each line. A name's first letter will do.
 
 | Type | Treats | To |
 |-|-|-|
 | `ask Wart` or `ask Agnes` | 1 | learn an animal's ranking, or a classmate's |
-| `feed Wart` | 2 | move up one place in a ranking that you've asked for |
+| `feed Wart` | 2 | move up one place with an animal that you've asked |
 | `tempt Agnes Wart` | 1 | move an animal up one place for a classmate whom you've asked |
-| `undo` | | take back your latest `feed` or `tempt`, and get its treats back |
-| `try` or `try Quill Wart` | | see the odds of your honest list at each length, or of any list |
-| `submit Quill Wart` | | hand in a list, best first, and hear the result |
+| `undo` | | take back the day's latest `feed` or `tempt` for a refund, but never an `ask` |
+| `try` or `try Quill Wart` | | see the crystal ball's odds for your honest list at each length, or for any list |
+| `submit Quill Wart` | | hand in a list, best first, and end the day |
 | `look`, `rules`, `help`, `quit` | | see your notebook, the rules or the commands, or leave |
 
-You can feed or tempt, `try` the odds, and `undo` if you don't like them. Each `undo` goes back one
-more feeding or tempting, however many asks came after it. An `ask` is final, since you've seen the
-ranking. Once your list is in, the whole day's spending is final.
+Once the lists are in, the apprentices propose and the animals trade up. You score 10, 7, 5, 3, 2 or
+1 by how much you truly wish for your familiar, and 0 if you have none. The best score wins the Silver
+Broom, and a tie goes to the happier familiar.
 
-The last line tells you the day's seed, once you've handed in a list or left, by `quit`, Ctrl-D or
-Ctrl-C. With that seed, the same typed lines play the same game again.
+On seed 7, you wish most for Pudding, Quill and Wart, and leaving Wart off your list pays. In these
+examples, you type what follows `$` or `>`, and `...` stands for lines that are left out.
 
-A name's first letter will do. On day 7, honesty gets you Wart, your third choice, but this list
-keeps Quill, your second:
+    $ tmp/main --seed 7
+    ...
+    > ask Quill
+    Quill takes the treat and confides: Edith, Briar, Agnes, Cora, You, Dulcie.
+    ...
+    > submit Pudding Quill
+    ...
+      5.  You         Quill the owl     2nd             7                  2
+    ...
+      Honesty would have brought you Wart (5 points).
+    ...
+    To play this again, use --seed 7.
 
-    echo 'submit Pudding Quill' | tmp/main --seed 7
+The seed is told when the game ends, or when you leave by `quit`, Ctrl-D or Ctrl-C. With that seed,
+the same typed lines play the same game again.
 
-## A term
-`--days N` plays a term of 2 to 30 days. Each morning deals new wishes, and gives everyone five treats
-on top of those that she kept. Each evening has the day's ceremony, and then the standings, which add
-up the points. Whoever leads after the last day wins the Golden Cauldron.
+## Playing a term
+`--days N` plays a term of 2 to 30 days. Each morning deals new wishes, empties the notebooks, and
+adds five treats to those that everyone kept. Each evening's standings add up the points, and
+`standings` shows them again for free. Whoever leads after the last day wins the Golden Cauldron, but
+nobody does if you leave early.
 
-`standings` shows the last evening's table for free, and `next` begins the next day. You can `quit` at
-any prompt, but then nobody gets the Cauldron. The seed isn't told until the term ends or you leave.
+    $ tmp/main --seed 7 --days 2
+    ...
+    > submit Pudding Quill
+    ...
+    Type next for day 2.
+    > next
+    ...
+    You have 10 treats. What now?
+    > submit Vesper Wart Soot Quill Mittens Pudding
+    ...
+    The Golden Cauldron goes to Briar.
+    ...
 
-The standings also show what everyone kept, and so how far she can climb. Each classmate asks her
-first wish. Briar and Dulcie feed it as far as they can. The others save until they can reach its
-second place. On the last day, nobody saves.
+The standings also show the treats that everyone kept. Each classmate asks her first wish. Briar and
+Dulcie feed it as far as they can, and the others save until they can reach its second place. On the
+last day, nobody saves.
 
-## How good the odds are
-The crystal ball's odds are estimates, and no single day's need be right. Neither 100.0% nor a dash is
-a promise, even if you've asked for every ranking, and each table of odds says so. The ball can't know
-a classmate's list, and classmates may reorder their lists or skip names in them.
+## The crystal ball's limits
+The ball makes 200 guesses at what you don't know. Animals lean toward those who want them least, so
+it reads each one that you've asked as a hint of who your rivals are. In a term, it also allows for
+the treats in the standings. Your classmates guess in the same way.
 
-Animals lean toward those who want them least, so the ball reads each ranking that you've asked for as
-a hint of who your rivals are. Your classmates do the same. These are its average odds of going home
-alone on seeds 1 to 400, as `PROGRAM=tmp/main test/odds.py --seeds 1 400 --days 1` measures them:
-
-| You | And list | The ball says | It happens |
-|-|-|-|-|
-| ask nobody | your third wish | 37% | 38% |
-| ask your third wish | that animal | 38% | 38% |
-| ask your first three wishes | the first two | 39% | 36% |
-| ask your first five wishes | the first three | 15% | 14% |
-| ask your third wish, and feed it twice | that animal | 12% | 10% |
-| tempt a classmate four times with her fifth wish | that animal | 74% | 74% |
-
-On 2,000 other days, each row was within 3 points. Asking makes a day's odds sharper, but does
-little for choosing among the rows of `try`. On those days, following the best row earned
-5.5 points with nobody asked, and the same with five animals asked.
-
-In a term, the guesses allow for the classmates' feeding, going by the treats in the standings. These
-are the same odds over the 1,000 days of five-day terms on seeds 1 to 200, as
-`PROGRAM=tmp/main test/odds.py --seeds 1 200 --days 5` measures them:
-
-| Each day, you | And list | The ball says | It happens |
-|-|-|-|-|
-| ask nobody | your third wish | 52% | 52% |
-| ask your third wish | that animal | 50% | 52% |
-| ask your first three wishes | the first two | 47% | 47% |
-| ask your first five wishes | the first three | 21% | 23% |
-| ask your third wish, and feed it twice | that animal | 20% | 21% |
-| tempt a classmate four times with her fifth wish | that animal | 76% | 76% |
-
-The guesses still leave some things out:
+No single day's odds need be right. Neither 100.0% nor a dash is a promise, even if you've asked for
+every ranking, and each table of odds says so. The guesses leave these things out:
 - They have each classmate hand in her honest list, cut at random to three names or more. Real
   classmates reorder theirs, skip names, and cut them by their tempers and by what they've learned.
 - On a single day, they allow only roughly for whom the classmates have fed.
@@ -92,105 +80,80 @@ The guesses still leave some things out:
 - They weigh a hint by a fitted formula that rules nothing out, so some guesses have wishes that
   couldn't have gone with a ranking that you know.
 
-## What's proved
-All of this holds for a single day, and for each day of a term. Two gaps apply throughout:
-- Reading the lines that you type, and putting the results into words and tables, are only tested.
-- No proof says that the program can't crash, and only the matching is proved to come to an end.
+These are the ball's average odds of going home alone, and how often that happened.
+`PROGRAM=tmp/main test/odds.py` measures the single days with `--seeds 1 400 --days 1`, and the
+five-day terms with `--seeds 1 200 --days 5`.
 
-**The matching.** Whatever lists are handed in, it comes to an end, and:
-- No apprentice or animal has two partners.
-- No apprentice and animal both prefer each other to their matches, by those lists.
-- Nobody has a partner whom they left off their list.
-- The animals have traded up as far as they can. No matching that keeps those three rules gives any
-  animal an owner that it likes better.
-- The registrar's record of proposals and jiltings adds up to the final matches. In it, each
-  apprentice goes down her list and skips nobody. An animal says yes just to a suitor on its list
-  whom it likes better than its last owner, and jilts one owner before it takes another.
+| Each day, you | And list | Single days: said | Happened | Terms: said | Happened |
+|-|-|-|-|-|-|
+| ask nobody | your third wish | 37% | 38% | 52% | 52% |
+| ask your third wish | that animal | 38% | 38% | 50% | 52% |
+| ask your first three wishes | the first two | 39% | 36% | 47% | 47% |
+| ask your first five wishes | the first three | 15% | 14% | 21% | 23% |
+| ask your third wish, and feed it twice | that animal | 12% | 10% | 20% | 21% |
+| tempt a classmate four times with her fifth wish | that animal | 74% | 74% | 76% | 76% |
 
-The matching goes by the list that you submitted, the ones that your classmates chose, and the
-animals' true rankings.
+On 2,000 other single days, each row was within 3 points. Asking makes the odds sharper, but does
+little for choosing among the rows of `try`. On those days, the best row earned 5.5 points, whether
+five animals were asked or none.
 
-**Secrets.** Each apprentice has a notebook of what she knows, and her own dice: the random numbers
-that she guesses with.
-- A notebook has its owner's wishes and the rankings that she paid for, and no others. Those stay up
-  to date, so a classmate can see the effect of your treats on them. It also has her own feeding, what
-  anyone in it wished for before you tempted her, and the scores and spending of earlier days.
-- A classmate's list depends only on who she is, her notebook and her dice. So it doesn't depend on
-  your list, or on a ranking that she hasn't paid for. She buys by her notebook and her treats alone.
-- No answer to your commands depends on any of that day's rankings that you haven't paid for, be it
-  the crystal ball, the standings, a receipt, an undo or a refusal.
-- No command takes back an `ask`, so a ranking that you've seen stays paid for.
-- A day is dealt only after the one before it has been scored, and its deal depends on nothing but
-  the seed and its number.
-- The line with the seed is printed at most once, only after the game has ended, and no more is played
-  after it.
+## What is proved
+`stet prove` shows that these hold on a single day, and on each day of a term.
 
-These parts of keeping a secret are only tested:
-- Each morning's page shows your notebook and nobody else's. Until you hand in a list, nothing else is
-  printed but prompts and the answers to your lines.
-- Each day's deal is a new one, so yesterday's ceremony doesn't give it away.
-- The dice don't foretell the deal, though one seed makes both. Classmates aren't given the seed, but
-  the dice aren't made to resist code that sets out to work it back from them.
+**The matching** goes by your list, your classmates' lists and the animals' true rankings.
+- It always ends. Nobody has two partners, or a partner whom they left off their list.
+- By the lists, no apprentice and animal both prefer each other to their matches. No other matching
+  that keeps these rules gives any animal a better owner.
+- The registrar's record adds up to the final matches. Each apprentice proposes down her list, and an
+  animal says yes just to a suitor whom it likes better than its last owner.
 
-**Guesses, and classmates' lists.** A classmate imagines 200 days, and so does the crystal ball. Each
-agrees with the guesser's notebook: an animal that she knows hands in its ranking, and an apprentice
-that she knows hands in hers, perhaps cut short. On those days, a classmate rates her list at least
-as high as her honest one, each way of moving one animal in it, and each of those cut short. How she
-rates a list, and how anyone guesses at what she doesn't know, are only tested.
+**Secrets** are kept from you and your classmates alike.
+- A notebook has its owner's wishes and the rankings that she paid for, and no others. They stay up to
+  date, so a classmate may see the effect of your treats. It also has her own feeding, what anyone in
+  it wished for before being tempted, and earlier days' scores and spending.
+- No answer to your commands depends on a ranking of that day that you haven't paid for.
+- A classmate buys by her notebook and her treats alone. Her list depends only on who she is, her
+  notebook and her own random numbers, so it never depends on yours.
+- A day is dealt only after the one before it is scored, and from just the seed and the day's number.
+  The seed's line is printed at most once, after all play has ended.
 
-**Treats.**
-- Everyone has five for each day begun, less what she's spent, and never fewer than none. None is lost
-  or gained overnight.
-- A purchase costs its buyer its price and nobody else anything, and a refused one changes nothing.
-- A purchase is refused only if you can't afford it, ask for a ranking that you have, sway your own
-  or one that you lack, or sway a name that's already first.
-- Feeding or tempting swaps that name with the one above it, in that ranking. Nothing else in any
-  ranking changes, and asking changes none.
-- Of your commands, only a purchase or an undo changes the day, and neither touches a classmate's
-  treats or purchases.
+**Guesses** use every ranking in the guesser's notebook, though they may cut an apprentice's short. On
+her 200 guesses, a classmate rates her list at least as high as her honest one, each way of moving one
+animal in it, and each of those cut short.
 
-**Undoing.**
-- `undo` takes back the day's latest `feed` or `tempt` that still stands, and returns just its price.
-  Your other purchases stay, in their order. If there's none to take back, it changes nothing.
-- A `feed` or a `tempt` and its undo leave the day exactly as it was, and an undo after an `ask` comes
-  to the same as one before it. So the rankings, the crystal ball, the ceremony and the standings are
-  as if you'd never bought it, whatever you asked in between.
+**Treats** are never lost, gained or borrowed.
+- Everyone has five for each day begun, less what she's spent.
+- A purchase costs just its buyer, and just its price. Feeding or tempting swaps a name with the one
+  above it, and nothing else in any ranking changes.
+- A purchase is refused only if you can't afford it, ask for a ranking that you have, sway your own or
+  one that you lack, or sway a name that's already first. A refusal changes nothing.
+- `undo` takes back your latest `feed` or `tempt` that still stands. The day is then as if you'd never
+  bought it, whatever you asked in between.
+- No command takes back an `ask`, or touches a classmate's treats or purchases.
 
-Which `ask` a refused `undo` names, and that `undo` does nothing between days, are only tested.
+**Scores** go by true wishes, and a term's standings are the sums of its days' scores. Each apprentice
+is placed once, by her points and then her familiars'. The Broom and the Cauldron go to just those
+whom nobody beats, there's always a winner, and the Cauldron is given only after the last day.
 
-**Scores.**
-- An apprentice's points, and her familiar's, go by their true wishes: 10, 7, 5, 3, 2 or 1, and 0
-  for having no partner.
-- A term's standings are the sums of its days' scores, and each day is counted once.
-- Each apprentice is in the day's scores once, and in the term's standings once. She's placed by her
-  points, with her familiars' breaking a tie.
-- The Silver Broom and the Golden Cauldron each go to just those whom nobody beats, and there's always
-  at least one. The Cauldron is given only after the last day.
+## What is only tested
+`stet test --scripts` runs the tests, and needs python3. No proof says that the game can't crash or
+hang, and that a ranking has all six names is only checked as the game runs. Tests alone cover these:
+- Your lines are read rightly, and the printed pages agree with each other and with the rules. That
+  includes the order of equals, the crystal ball's sums and warning, and the examples above.
+- Each morning shows only your own notebook, and then just prompts and answers until your list is in.
+- Animals lean as the rules say. Day 1 of a term is the seed's single day, each later deal is new, and
+  nearby seeds share no days.
+- Nobody's random numbers foretell the deal, though they wouldn't resist code that set out to find
+  the seed. A random seed is one of more than 10^15, and plays its game again.
+- Classmates spend as the rules say, and use all their treats on a single day. They rate a list by its
+  points and their dread of going home alone, and do shorten and reorder their lists.
+- Guesses read a hint about as strongly as they should, and your feeding or tempting changes none of
+  your guesses at anyone else's list.
+- The ball is within 15 points in each row above, over 60 single days and 12 terms. slow/odds.sh holds
+  it to 10 points over 200 days and 40 terms. The gate skips that, so run it before a change lands.
+- Hindsight is right about honesty, and no list beats the one that it names.
+- The prices and the exit codes are right. A refused `undo` names the latest `ask`, and `undo` does
+  nothing between days.
+- Ctrl-C prints just what `quit` does, and a whole day takes under a second of work.
 
-The scores are worked out from the registrar's final matches. Putting equals in seat order is only
-tested.
-
-## What else is only tested
-- The printed notebook, lists, proposals, jiltings, scores, places and prize agree with each other
-  and keep the rules above, and so do a term's treats, standings and Cauldron. test/transcripts.py
-  checks this on the built program, and needs python3.
-- Hindsight is right about what honesty would have brought, and no list beats the one that it names.
-- Tempting a classmate, or feeding an animal, changes none of your guesses at anyone else's list.
-- In each row of the tables above, the ball is within 10 points over 200 single days,
-  and over 40 five-day terms (slow/odds.sh). A quick check, which runs with the other tests, holds
-  it to 15 points over 60 single days and 12 such terms (test/odds.py).
-- Whoever a known animal puts in each place wants it about as often in anyone's guesses as in truth.
-- With a full or swayed notebook, a whole day takes under a second of work. It's a tenth or two.
-- Day 1 of a term is the seed's single day, and terms on nearby seeds share no days.
-- A random day's seed is drawn from more than 10^15, and plays the same game again.
-- Ctrl-C prints just what `quit` does, and ends the game within a second of the answer in hand, as an
-  interrupted program. test/ctrl_c.py checks this at a real terminal.
-- Classmates spend all their treats on a single day, and spend as the rules say in a term. They do
-  hand in shortened and reordered lists.
-- The deal, the prices, the crystal ball's sums and its warning, and the exit codes.
-
-The gate doesn't run slow/odds.sh, which takes over a minute, so run it before a change lands.
-
-That a ranking names all six of the other side is checked at run time.
-
-NOTES.md says how the spec was read.
+NOTES.md has the rules that must always hold, and the finer ones that this page leaves out.

@@ -13,11 +13,26 @@ pub fn transcript(arguments: Str, input: Str) -> Text {
   run.stdout
 }
 
-test "README.md's example is true" with scenarios {
+const readme: Str = embed "../README.md"
+
+// Its lines follow "$ tmp/main". Those after "> " are typed, and "..." stands for any output.
+fn check_example(example: Str) {
+  lines = example.lines().map(line => line.trim_prefix("    "))
+  typed = lines.filter_map(line => line.strip_prefix("> "))
+  shown = lines[1..].filter(line => not line.starts_with("> ")).join("\n")
+  printed = transcript(lines[0], typed.join("\n"))
+  var rest: Str = printed
+  for excerpt in "{shown}\n".split_text("...\n") {
+    if excerpt.is_empty() { continue }
+    rest = rest.cut_text(excerpt).1 else panic("README.md shows what isn't printed: {excerpt}")
+  }
+}
+
+test "README.md's examples of a day and a term run as shown" with scenarios {
   with_game(() => {
-    printed = transcript("--seed 7", "submit Pudding Quill\n")
-    expect printed.contains("You         Quill the owl     2nd")
-    expect printed.contains("Honesty would have brought you Wart (5 points).")
+    examples = readme.split_text("\n\n").filter_map(block => block.strip_prefix("    $ tmp/main "))
+    expect examples.size == 2
+    for example in examples { check_example(example) }
   })
 }
 
