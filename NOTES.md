@@ -41,6 +41,7 @@ Neither SPEC.md nor README.md gives these. The two in bold are readings that the
   holder's true wish from then on, and is the one scored.
 - Classmates only ask and feed animals, and never undo. Each has one turn to spend, before mine, so she
   doesn't feed again if someone passes her.
+- On a term's last day, each classmate feeds as Briar does, and then asks her other wishes, best first.
 - `undo` looks past free commands, mistakes and refusals, and I may buy the same thing again. When it
   takes nothing back, it says why in one line, which names the latest ask if there is one.
 - THE TREATS lists every purchase that still stands, in its order.
@@ -50,14 +51,16 @@ Neither SPEC.md nor README.md gives these. The two in bold are readings that the
 - A guesser allows for her own feeding, and isn't told of anyone else's.
 - The crystal ball's odds are the exact shares of its 200 guesses, and a dash means none of them. The
   same notebook on the same seed gives the same odds.
+- Over many days, the ball's odds of going home alone average within 10 points of what happens, for
+  each way of spending treats in README.md's table, on single days and over five-day terms.
 
 ### The ceremony and the standings
 - **Animals are scored, but don't compete.** Only an apprentice can win a prize.
 - Apprentices begin proposing in seat order, the player first. Then the animals trade up in seat order:
   one leaves its owner whenever the proposals that follow would bring it a better one. One that
   couldn't do better stays put, and nothing is printed for it.
-- Apprentices who are equal in their own points and their familiars' share a place.
-- The standings never show today's spending.
+- Apprentices who are equal in their own points and their familiars' share a place, in seat order.
+- The standings are the last evening's, and never show today's spending.
 
 ### Typing and leaving
 - A list names at least one animal, and none twice. A line that can't be understood costs nothing.

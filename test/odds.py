@@ -2,7 +2,7 @@
 """Plays many days with the built program, and checks the crystal ball against what happens.
 
 With no arguments, it makes a quick check, to catch odds that go badly wrong. Given seeds, it holds
-the odds on those to README.md's limit.
+the odds on those to NOTES.md's limit.
 """
 import argparse
 import os
