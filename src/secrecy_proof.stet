@@ -89,6 +89,7 @@ pub proof fn undos_keep_secrets(day: Day, other_day: Day) {
     if other_day.after_undo() returns other_next {
       bought = day.purchases[player]
       if bought.find_last_where(purchase => purchase is :feed(_) | :tempt(_, _)) is some(at) {
+        // Both days lose the same purchase. The prover needs to be told only of one.
         prove next.purchases[player] == bought.without(at)
         prove other_next.purchases[player] == bought.without(at)
       } else {
